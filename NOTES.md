@@ -1,0 +1,19 @@
+# Notes
+
+## Open questions
+- **Should a restart keep a studio on air?** The spec doesn't mention restarts. Nothing is saved, so
+  the server always starts with automation live, and a studio that was on air has to take it again.
+- **Should automation be able to refuse a takeover?** It isn't asked, so that a presenter can still
+  get on air when automation has crashed or hung.
+
+## Rules that must always hold
+1. Exactly one source is live at every moment, and everyone is told of each switch, in the same order.
+2. Nobody takes the air from a studio that keeps up its heartbeats. Another studio gets it only
+   after the live one offered, that studio accepted, and the live one released.
+3. An offer that goes unanswered, or is accepted but never released, leaves the current source on air.
+4. When the live studio's heartbeats stop for too long, automation goes on air, and any unfinished
+   handover is canceled.
+5. A studio that lost the air can't get it back with a late heartbeat, an old acceptance or any
+   other old message.
+6. Nobody can speak for a source without its token.
+7. A slow or broken client doesn't hold up the others, or the fallback to automation.
