@@ -1,0 +1,43 @@
+// TOKENS=automation:TOKEN,NAME:TOKEN,… airtime --listen HOST:PORT
+//
+// Decides which of a radio station's sources is on air. README.md describes the protocol.
+import cli
+import net
+import tasks
+import server/config
+import server/listener
+import ./protocol
+import ./station { Shared }
+import ./talk
+
+data Options is cli.Cli {
+  listen: net.Address,  // where studios and automation connect
+}
+
+// The exit code is 2 for a bad option or setting, and 1 for any other failure.
+fn main() {
+  options = cli.read<Options>("airtime")
+  tokens = read_tokens()
+  with Shared = station.new() {
+    has_listened = listener.serve(
+      options.listen.host,
+      options.listen.port,
+      talk.options,
+      port => Console.line("listening on {options.listen.line_with_port(port)}"),
+      connection => talk.handle_connection(edit connection, tokens),
+      talk.send_goodbye,
+    )
+    if not has_listened { tasks.quit(1) }
+  }
+}
+
+fn read_tokens() -> config.Tokens {
+  tokens = config.tokens_from_env("TOKENS")
+  if not tokens.names().all(protocol.is_name) {
+    fail config.exit_error(2, "a name in TOKENS has to be 1 to 64 letters, digits, - or _")
+  }
+
+  // Otherwise a misspelled automation system would sign in as a studio.
+  if not tokens.has("automation") { fail config.exit_error(2, "TOKENS has no `automation`") }
+  tokens
+}

@@ -1,0 +1,61 @@
+// The state that all connections share: who is signed in, and what each has yet to be sent.
+import shared_state { SharedState, Table, Tx, Visitor }
+import tasks
+
+const output_added = tasks.Notify.new()
+
+// One sign-in. A source that signs in again gets a new id, which ends its earlier session.
+pub data Session { name: Text, id: Int }
+
+// What a session has yet to be sent. If `is_last` is set, its connection ends after that.
+pub data Outbox { text: Text = "", is_last: Bool = false }
+
+data Client { session_id: Int, outbox: Outbox = Outbox {} }
+
+pub shared port Shared = SharedState<Station>
+pub type Station { clients: Table<Text, Client> = Table(), last_session_id: Int = 0 }
+
+fn Station.visit_tables(edit self, edit visitor: Visitor) { @clients.visit(edit visitor) }
+
+pub fn new() -> SharedState<Station> { shared_state.new(Station {}, Station.visit_tables) }
+
+// This is woken whenever `has_output` may have become true for a session with this name.
+pub fn output_key(name: Str) -> tasks.Notify { output_added.derive_from_text(name) }
+
+// The newest connection wins, so that a dead one can't lock a studio out.
+pub fn Station.sign_in(edit self, edit tx: Tx, name: Str) -> Session {
+  @last_session_id += 1
+  @clients.put(name, Client { session_id: @last_session_id })
+  tx.log_after_commit("signed in: {name}")
+  @tell(edit tx, name, "OK {name}")
+  Session { name, id: @last_session_id }
+}
+
+pub fn Station.sign_out(edit self, edit tx: Tx, session: Session) {
+  if not @is_current(session) { return }
+  @clients.remove(session.name)
+  tx.log_after_commit("signed out: {session.name}")
+}
+
+pub fn Station.answer(edit self, edit tx: Tx, session: Session) {
+  if not @is_current(session) { return }
+  @tell(edit tx, session.name, "ERR bad_command")
+}
+
+pub fn Station.has_output(self, session: Session) -> Bool {
+  not @is_current(session) or @clients.at(session.name).outbox.text != ""
+}
+
+pub fn Station.take_outbox(edit self, session: Session) -> Outbox {
+  if not @is_current(session) { return Outbox { text: "BYE replaced\n", is_last: true } }
+  replace(edit @clients.at_to_edit(session.name).outbox, Outbox {})
+}
+
+fn Station.is_current(self, session: Session) -> Bool {
+  @clients.get(session.name)?.session_id == session.id
+}
+
+fn Station.tell(edit self, edit tx: Tx, name: Str, line: Str) {
+  @clients.at_to_edit(name).outbox.text.add("{line}\n")
+  tx.wake_all(output_key(name))
+}

@@ -1,0 +1,69 @@
+// Handles one connection: it signs the client in, passes on its commands, and sends its outbox.
+import net
+import shared_state
+import tasks
+import server/auth_throttle
+import server/config
+import server/listener
+import ./protocol { max_line_size }
+import ./station { Session, Shared }
+
+pub const options: listener.Options = listener.Options {
+  files_per_connection: 0,
+  shutdown_timeout: 4s,
+  limits: tasks.Limits { cpu: :per_slice(10s), memory: 2 << 20 },
+}
+
+// Signs the session out however its connection ends, even in a panic.
+unique type SignedIn { session: Session } cleanup sign_out(session)
+
+fn sign_out(session: Session) {
+  shared_state.change(Shared, (state, tx) => state.sign_out(edit tx, session))
+}
+
+pub fn handle_connection(edit connection: listener.Connection, tokens: config.Tokens) {
+  connection.mark_idle()
+  line = connection.read_line(max_line_size)
+  token = protocol.parse_hello(line) else return connection.send("BYE hello_first\n")
+  match auth_throttle.verify_token_text(connection.socket, token, tokens) {
+    :valid(name) => {
+      session = shared_state.change(Shared, (state, tx) => state.sign_in(edit tx, name))
+      signed_in = SignedIn { session }
+      serve_session(edit connection, signed_in.session)
+    }
+    :invalid => connection.send("BYE bad_token\n")
+    :try_later => connection.send("BYE try_later\n")
+  }
+}
+
+fn serve_session(edit connection: listener.Connection, session: Session) {
+  // A source that's off air may only listen. TCP keepalive drops a dead one.
+  connection.idle_timeout = forever
+  loop {
+    outbox = shared_state.change(Shared, (state, _) => state.take_outbox(session))
+    connection.send(outbox.text)
+    if outbox.is_last { return }
+
+    connection.mark_idle()
+    _ = connection.read_line_or(
+      max_line_size,
+      station.output_key(session.name),
+      () => shared_state.read(Shared, state => state.has_output(session)),
+    ) else continue
+
+    shared_state.change(Shared, (state, tx) => state.answer(edit tx, session))
+  }
+}
+
+// The listener calls this whenever a connection ends, unless handle_connection returned normally.
+pub fn send_goodbye(socket: net.Conn, reason: listener.EndReason) {
+  line = match reason {
+    :full => "BYE full\n"
+    :idle => "BYE idle\n"
+    :too_long => "BYE too_long\n"
+    :draining => "BYE shutdown\n"
+    :stopped(_) | :closed | :aborted => return
+  }
+
+  _ = Net.write(socket, line)
+}

@@ -1,0 +1,18 @@
+#!/bin/sh
+# The built server refuses to start with a bad setting, and says which.
+set -e
+
+# Usage: refuses WORD TOKENS [OPTION…]
+refuses() {
+  word=$1 tokens=$2
+  shift 2
+  code=0
+  TOKENS=$tokens timeout 10 "$PROGRAM" --listen "127.0.0.1:$PORT" "$@" 2>errors || code=$?
+  cat errors
+  test "$code" = 2
+  grep -q -e "$word" errors
+}
+
+refuses TOKENS ''
+refuses automation north:north-secret-token
+refuses letters 'automation:automation-secret-token,studio one:north-secret-token'
