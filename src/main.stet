@@ -6,6 +6,7 @@ import net
 import tasks
 import server/config
 import server/listener
+import ./air { Air }
 import ./protocol
 import ./station { Shared }
 import ./talk
@@ -18,7 +19,7 @@ data Options is cli.Cli {
 fn main() {
   options = cli.read<Options>("airtime")
   tokens = read_tokens()
-  with Shared = station.new() {
+  with Shared = station.new(Air(first_turn())) {
     has_listened = listener.serve(
       options.listen.host,
       options.listen.port,
@@ -30,6 +31,9 @@ fn main() {
     if not has_listened { tasks.quit(1) }
   }
 }
+
+// Each run numbers its turns from a random start, so a message from before a restart is stale too.
+fn first_turn() -> Int { Random.below(1_000_000_000_000) }
 
 fn read_tokens() -> config.Tokens {
   tokens = config.tokens_from_env("TOKENS")

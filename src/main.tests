@@ -1,5 +1,6 @@
 // These tests run the real main on a simulated network and clock.
-import server/scenarios { checkpoint, close, send_sigterm, start, wait, write_bytes }
+import tasks
+import server/scenarios { checkpoint, close, kill, send_sigterm, start, wait, write_bytes }
 
 const names: List<Text> = ["automation", "north", "south", "east"]
 
@@ -33,10 +34,54 @@ fn expect_goodbye(connection: Str, text: Str, reason: Str) {
   expect reply.is_closed()
 }
 
+// Turns are numbered from a random start, so these tests write #0 for the first, #1 for the next,
+// and so on. A Script translates in both directions.
+data Script { first_turn: Int }
+
+// Starts the server with automation, north and south signed in.
+fn with_sources(scenario: fn(Script)) {
+  with_server(() => {
+    script = Script { first_turn: turn_in(sign_in("automation")[0]) }
+    for name in ["north", "south"] { _ = sign_in(name) }
+    scenario(script)
+  })
+}
+
+fn turn_in(notice: Str) -> Int { notice.words().get(1)?.to_int() else panic("no turn") }
+
+fn Script.shorten(self, lines: [Text]) -> List<Text> {
+  lines.map(
+    line => line.words()
+      .map(word => {
+        if word.to_int() is some(n) and 0 <= n - @first_turn < 100 { return "#{n - @first_turn}" }
+        "{word}"
+      })
+      .join(" ")
+  )
+}
+
+fn Script.send(self, connection: Str, line: Str) -> List<Text> {
+  words = line.words().map(word => {
+    if word.strip_prefix("#")?.to_int() is some(n) { "{@first_turn + n}" } else { "{word}" }
+  })
+
+  @shorten(send(connection, words.join(" ")))
+}
+
+fn Script.receive(self, connection: Str) -> List<Text> { @shorten(receive(connection)) }
+
+// Sends a command that has to succeed.
+fn Script.run(self, connection: Str, line: Str) { expect @send(connection, line).last() == "OK" }
+
+// Sends a command that has to be refused.
+fn Script.refused(self, connection: Str, line: Str, reason: Str) {
+  expect @send(connection, line).last() == "ERR {reason}"
+}
+
 test "a token decides who a client is" with scenarios {
   with_server(() => {
-    expect sign_in("north") == ["OK north"]
-    expect send_text("other", "HELLO {token("south")}\r\n") == ["OK south"]
+    expect sign_in("north").last() == "OK north"
+    expect send_text("other", "HELLO {token("south")}\r\n").last() == "OK south"
   })
 }
 
@@ -76,5 +121,65 @@ test "a shutdown says goodbye, and doesn't wait for clients" with scenarios {
     expect since.exit_codes() == [0]
     expect checkpoint().at - since.at < 1000
     expect_goodbye("north", "", "shutdown")
+  })
+}
+
+test "a studio takes over from automation and signs off, and everyone is told" with scenarios {
+  with_sources(script => {
+    expect script.send("north", "STATUS") == ["LIVE #0 automation start", "OK"]
+    expect script.send("north", "TAKE #0") == ["LIVE #1 north takeover", "OK"]
+    expect script.shorten(sign_in("east")) == ["LIVE #1 north takeover", "OK east"]
+    expect script.send("north", "SIGNOFF #1") == ["LIVE #2 automation signoff", "OK"]
+    for name in ["automation", "south"] {
+      expect script.receive(name) == ["LIVE #1 north takeover", "LIVE #2 automation signoff"]
+    }
+  })
+}
+
+test "nobody can take the air from a studio, or sign it off" with scenarios {
+  with_sources(script => {
+    script.refused("automation", "TAKE #0", "not_a_studio")
+    script.refused("automation", "SIGNOFF #0", "not_a_studio")
+    script.run("north", "TAKE #0")
+    script.refused("south", "TAKE #0", "stale")
+    script.refused("south", "TAKE #1", "studio_live")
+    script.refused("south", "SIGNOFF #1", "not_yours")
+    script.refused("automation", "SIGNOFF #1", "not_yours")
+    expect script.receive("north") == []
+  })
+}
+
+test "of the studios that take over at once, exactly one goes on air" with scenarios {
+  with_sources(script => {
+    _ = sign_in("east")
+    studios = ["north", "south", "east"]
+    heard = simulate(only: [], () => tasks.map(studios, name => script.send(name, "TAKE #0")))
+    winner = studios[heard.find_where(lines => lines.has("OK")) else panic("nobody won")]
+    for index, name in studios {
+      reply = if name == winner { "OK" } else { "ERR stale" }
+      expect heard[index] + script.receive(name) == ["LIVE #1 {winner} takeover", reply]
+    }
+  })
+}
+
+test "a restart puts automation on air, and makes earlier messages stale" with scenarios {
+  with_sources(script => {
+    script.run("north", "TAKE #0")
+    kill()
+    start([])
+    close("north")
+    expect sign_in("north")[0].ends_with(" automation start")
+    script.refused("north", "TAKE #0", "stale")
+  })
+}
+
+test "a bad line is refused, and the connection stays open" with scenarios {
+  with_sources(script => {
+    for line in ["", "TAKE", "TAKE -1", "TAKE 9223372036854775808", "TAKE #0 now", "take #0"] {
+      script.refused("north", line, "bad_command")
+    }
+
+    expect write_bytes("north", [0xff, '\n'], 1s).bytes() == "ERR bad_command\n"
+    script.run("north", "TAKE #0")
   })
 }

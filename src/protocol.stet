@@ -1,7 +1,10 @@
 // The lines that clients send and receive.
+import ./air { Command, Notice, Source, Turn }
 
 pub const max_line_size = 1024
 const max_name_size = 64
+
+pub type Request = status | command(Command)
 
 // A name is sent as one word of a line.
 pub fn is_name(text: Str) -> Bool {
@@ -11,3 +14,31 @@ pub fn is_name(text: Str) -> Bool {
 
 // Returns the token from a connection's first line.
 pub fn parse_hello(line: [u8]) -> Str? { (try line.utf8()).strip_prefix("HELLO ") }
+
+pub fn source_named(name: Str) -> Source {
+  if name == "automation" { :automation } else { :studio(name) }
+}
+
+fn name_of(source: Source) -> Text {
+  match source {
+    :automation => "automation"
+    :studio(name) => name
+  }
+}
+
+pub fn parse_request(line: [u8]) -> Request? {
+  match (try line.utf8()).words().list() {
+    ["STATUS"] => :status
+    ["TAKE", turn] => :command(:take_over(try parse_turn(turn)))
+    ["SIGNOFF", turn] => :command(:sign_off(try parse_turn(turn)))
+    else => none
+  }
+}
+
+fn parse_turn(word: Str) -> Turn? { Int.of(try word.to_u64()) }
+
+pub fn notice_line(notice: Notice) -> Text {
+  match notice {
+    :live(turn, source, cause) => "LIVE {turn} {name_of(source)} {cause.name}"
+  }
+}

@@ -1,6 +1,9 @@
-// The state that all connections share: who is signed in, and what each has yet to be sent.
+// The state that all connections share: the air, who is signed in, and what each has yet to be
+// sent. A change to the air and its notices are made in one step, so everyone hears the same story.
 import shared_state { SharedState, Table, Tx, Visitor }
 import tasks
+import ./air { Air, Command, Notice, Refusal }
+import ./protocol { Request }
 
 const output_added = tasks.Notify.new()
 
@@ -13,11 +16,13 @@ pub data Outbox { text: Text = "", is_last: Bool = false }
 data Client { session_id: Int, outbox: Outbox = Outbox {} }
 
 pub shared port Shared = SharedState<Station>
-pub type Station { clients: Table<Text, Client> = Table(), last_session_id: Int = 0 }
+pub type Station { air: Air, clients: Table<Text, Client> = Table(), last_session_id: Int = 0 }
 
 fn Station.visit_tables(edit self, edit visitor: Visitor) { @clients.visit(edit visitor) }
 
-pub fn new() -> SharedState<Station> { shared_state.new(Station {}, Station.visit_tables) }
+pub fn new(air: Air) -> SharedState<Station> {
+  shared_state.new(Station { air }, Station.visit_tables)
+}
 
 // This is woken whenever `has_output` may have become true for a session with this name.
 pub fn output_key(name: Str) -> tasks.Notify { output_added.derive_from_text(name) }
@@ -27,6 +32,7 @@ pub fn Station.sign_in(edit self, edit tx: Tx, name: Str) -> Session {
   @last_session_id += 1
   @clients.put(name, Client { session_id: @last_session_id })
   tx.log_after_commit("signed in: {name}")
+  @tell_status(edit tx, name)
   @tell(edit tx, name, "OK {name}")
   Session { name, id: @last_session_id }
 }
@@ -37,9 +43,22 @@ pub fn Station.sign_out(edit self, edit tx: Tx, session: Session) {
   tx.log_after_commit("signed out: {session.name}")
 }
 
-pub fn Station.answer(edit self, edit tx: Tx, session: Session) {
+// Answers a line, which is none if it couldn't be parsed. The reply follows any notices it causes.
+pub fn Station.answer(edit self, edit tx: Tx, session: Session, request: Request?) {
   if not @is_current(session) { return }
-  @tell(edit tx, session.name, "ERR bad_command")
+  match request else return @tell(edit tx, session.name, "ERR bad_command") {
+    :status => @tell_status(edit tx, session.name)
+    :command(command) => @obey(edit tx, session.name, command) catch refusal {
+      return @tell(edit tx, session.name, "ERR {refusal.name}")
+    }
+  }
+
+  @tell(edit tx, session.name, "OK")
+}
+
+fn Station.obey(edit self, edit tx: Tx, name: Str, command: Command) fails Refusal {
+  notices = @air.obey(protocol.source_named(name), command)
+  @announce(edit tx, notices)
 }
 
 pub fn Station.has_output(self, session: Session) -> Bool {
@@ -53,6 +72,18 @@ pub fn Station.take_outbox(edit self, session: Session) -> Outbox {
 
 fn Station.is_current(self, session: Session) -> Bool {
   @clients.get(session.name)?.session_id == session.id
+}
+
+fn Station.announce(edit self, edit tx: Tx, notices: [Notice]) {
+  for notice in notices {
+    line = protocol.notice_line(notice)
+    tx.log_after_commit("announced {line}")
+    for name in @clients.keys() { @tell(edit tx, name, line) }
+  }
+}
+
+fn Station.tell_status(edit self, edit tx: Tx, name: Str) {
+  for notice in @air.status() { @tell(edit tx, name, protocol.notice_line(notice)) }
 }
 
 fn Station.tell(edit self, edit tx: Tx, name: Str, line: Str) {

@@ -45,13 +45,14 @@ fn serve_session(edit connection: listener.Connection, session: Session) {
     if outbox.is_last { return }
 
     connection.mark_idle()
-    _ = connection.read_line_or(
+    line = connection.read_line_or(
       max_line_size,
       station.output_key(session.name),
       () => shared_state.read(Shared, state => state.has_output(session)),
     ) else continue
 
-    shared_state.change(Shared, (state, tx) => state.answer(edit tx, session))
+    request = protocol.parse_request(line)
+    shared_state.change(Shared, (state, tx) => state.answer(edit tx, session, request))
   }
 }
 
