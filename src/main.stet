@@ -1,4 +1,4 @@
-// TOKENS=automation:TOKEN,NAME:TOKEN,… airtime --listen HOST:PORT
+// TOKENS=automation:TOKEN,NAME:TOKEN,… airtime --listen HOST:PORT [OPTION…]
 //
 // Decides which of a radio station's sources is on air. README.md describes the protocol.
 import cli
@@ -6,20 +6,23 @@ import net
 import tasks
 import server/config
 import server/listener
-import ./air { Air }
+import ./air { Air, Timeout, Timeouts }
 import ./protocol
 import ./station { Shared }
 import ./talk
+import ./timer
 
 data Options is cli.Cli {
-  listen: net.Address,  // where studios and automation connect
+  listen: net.Address,              // where studios and automation connect
+  heartbeat_timeout: Timeout = 5s,  // how long the live studio may go without a heartbeat
 }
 
 // The exit code is 2 for a bad option or setting, and 1 for any other failure.
 fn main() {
   options = cli.read<Options>("airtime")
   tokens = read_tokens()
-  with Shared = station.new(Air(first_turn())) {
+  timeouts = Timeouts { heartbeat: options.heartbeat_timeout }
+  with Shared = station.new(Air(timeouts, first_turn(), Clock.monotonic())) {
     has_listened = listener.serve(
       options.listen.host,
       options.listen.port,
@@ -27,6 +30,7 @@ fn main() {
       port => Console.line("listening on {options.listen.line_with_port(port)}"),
       connection => talk.handle_connection(edit connection, tokens),
       talk.send_goodbye,
+      background: timer.run,
     )
     if not has_listened { tasks.quit(1) }
   }

@@ -1,6 +1,8 @@
 // These tests run the real main on a simulated network and clock.
 import tasks
-import server/scenarios { checkpoint, close, kill, send_sigterm, start, wait, write_bytes }
+import server/scenarios {
+  checkpoint, close, kill, move_clock, send_sigterm, start, wait, write_bytes,
+}
 
 const names: List<Text> = ["automation", "north", "south", "east"]
 
@@ -181,5 +183,80 @@ test "a bad line is refused, and the connection stays open" with scenarios {
 
     expect write_bytes("north", [0xff, '\n'], 1s).bytes() == "ERR bad_command\n"
     script.run("north", "TAKE #0")
+  })
+}
+
+test "heartbeats keep a studio on air, and five seconds without one don't" with scenarios {
+  with_sources(script => {
+    script.run("north", "TAKE #0")
+    for _ in 0..5 {
+      wait(4.5s)
+      expect script.send("north", "HEARTBEAT #1") == ["OK"]
+    }
+
+    wait(4.6s)
+    expect script.receive("automation") == ["LIVE #1 north takeover"]
+    wait(300ms)
+    for name in ["automation", "north"] {
+      expect script.receive(name) == ["LIVE #2 automation silence"]
+    }
+  })
+}
+
+test "only the live studio's heartbeats count" with scenarios {
+  with_sources(script => {
+    script.run("north", "TAKE #0")
+    wait(4s)
+    script.refused("south", "HEARTBEAT #1", "not_yours")
+    script.refused("north", "HEARTBEAT #0", "stale")
+    script.run("north", "STATUS")
+    wait(700ms)
+    expect script.receive("north") == ["LIVE #2 automation silence"]
+  })
+}
+
+test "a studio that comes back can't regain the air with an old message" with scenarios {
+  with_sources(script => {
+    script.run("north", "TAKE #0")
+    close("north")
+    wait(6s)
+    expect script.shorten(sign_in("north")) == ["LIVE #2 automation silence", "OK north"]
+    script.refused("north", "HEARTBEAT #1", "stale")
+    script.refused("north", "HEARTBEAT #2", "not_yours")
+    script.refused("north", "TAKE #0", "stale")
+    expect script.send("north", "TAKE #2") == ["LIVE #3 north takeover", "OK"]
+  })
+}
+
+test "a live studio that reconnects in time stays on air" with scenarios {
+  with_sources(script => {
+    script.run("north", "TAKE #0")
+    close("north")
+    wait(4s)
+    expect script.shorten(sign_in("north")) == ["LIVE #1 north takeover", "OK north"]
+    script.run("north", "HEARTBEAT #1")
+    wait(4s)
+    expect script.receive("south") == ["LIVE #1 north takeover"]
+  })
+}
+
+test "changing the date doesn't move a deadline" with scenarios {
+  with_sources(script => {
+    script.run("north", "TAKE #0")
+    move_clock(1h)
+    script.run("north", "HEARTBEAT #1")
+    move_clock(-2h)
+    wait(5s)
+    expect script.receive("north") == ["LIVE #2 automation silence"]
+  })
+}
+
+test "half a line holds up neither the fallback nor the news of it" with scenarios {
+  with_sources(script => {
+    script.run("north", "TAKE #0")
+    expect send_text("north", "HEARTB") == []
+    wait(5s)
+    expect script.receive("north") == ["LIVE #2 automation silence"]
+    script.refused("north", "EAT #1", "stale")
   })
 }

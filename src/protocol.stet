@@ -29,6 +29,7 @@ fn name_of(source: Source) -> Text {
 pub fn parse_request(line: [u8]) -> Request? {
   match (try line.utf8()).words().list() {
     ["STATUS"] => :status
+    ["HEARTBEAT", turn] => :command(:heartbeat(try parse_turn(turn)))
     ["TAKE", turn] => :command(:take_over(try parse_turn(turn)))
     ["SIGNOFF", turn] => :command(:sign_off(try parse_turn(turn)))
     else => none

@@ -6,6 +6,7 @@ import ./air { Air, Command, Notice, Refusal }
 import ./protocol { Request }
 
 const output_added = tasks.Notify.new()
+pub const air_changed = tasks.Notify.new()
 
 // One sign-in. A source that signs in again gets a new id, which ends its earlier session.
 pub data Session { name: Text, id: Int }
@@ -16,7 +17,12 @@ pub data Outbox { text: Text = "", is_last: Bool = false }
 data Client { session_id: Int, outbox: Outbox = Outbox {} }
 
 pub shared port Shared = SharedState<Station>
-pub type Station { air: Air, clients: Table<Text, Client> = Table(), last_session_id: Int = 0 }
+
+pub type Station {
+  pub readonly air: Air,
+  clients: Table<Text, Client> = Table(),
+  last_session_id: Int = 0,
+}
 
 fn Station.visit_tables(edit self, edit visitor: Visitor) { @clients.visit(edit visitor) }
 
@@ -44,11 +50,18 @@ pub fn Station.sign_out(edit self, edit tx: Tx, session: Session) {
 }
 
 // Answers a line, which is none if it couldn't be parsed. The reply follows any notices it causes.
-pub fn Station.answer(edit self, edit tx: Tx, session: Session, request: Request?) {
+pub fn Station.answer(
+  edit self,
+  edit tx: Tx,
+  session: Session,
+  request: Request?,
+  now: MonotonicTime,
+) {
   if not @is_current(session) { return }
+  @expire(edit tx, now)
   match request else return @tell(edit tx, session.name, "ERR bad_command") {
     :status => @tell_status(edit tx, session.name)
-    :command(command) => @obey(edit tx, session.name, command) catch refusal {
+    :command(command) => @obey(edit tx, session.name, command, now) catch refusal {
       return @tell(edit tx, session.name, "ERR {refusal.name}")
     }
   }
@@ -56,8 +69,17 @@ pub fn Station.answer(edit self, edit tx: Tx, session: Session, request: Request
   @tell(edit tx, session.name, "OK")
 }
 
-fn Station.obey(edit self, edit tx: Tx, name: Str, command: Command) fails Refusal {
-  notices = @air.obey(protocol.source_named(name), command)
+fn Station.obey(edit self, edit tx: Tx, name: Str, command: Command, now: MonotonicTime)
+    fails Refusal {
+  proved require not @air.is_silent(now)
+
+  notices = @air.obey(protocol.source_named(name), command, now)
+  @announce(edit tx, notices)
+  tx.wake_all(air_changed)
+}
+
+pub fn Station.expire(edit self, edit tx: Tx, now: MonotonicTime) {
+  notices = @air.expire(now)
   @announce(edit tx, notices)
 }
 

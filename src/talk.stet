@@ -52,7 +52,10 @@ fn serve_session(edit connection: listener.Connection, session: Session) {
     ) else continue
 
     request = protocol.parse_request(line)
-    shared_state.change(Shared, (state, tx) => state.answer(edit tx, session, request))
+    shared_state.change(
+      Shared,
+      (state, tx) => state.answer(edit tx, session, request, Clock.monotonic()),
+    )
   }
 }
 

@@ -16,3 +16,4 @@ refuses() {
 refuses TOKENS ''
 refuses automation north:north-secret-token
 refuses letters 'automation:automation-secret-token,studio one:north-secret-token'
+refuses heartbeat-timeout automation:automation-secret-token --heartbeat-timeout 0s

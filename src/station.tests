@@ -1,0 +1,29 @@
+import ./air { Timeouts }
+
+const start = MonotonicTime.distant_past()
+
+fn new_station() -> Station { Station { air: Air(Timeouts { heartbeat: 5s }, 0, start) } }
+
+// Handles a line at the given time since the start, and returns all that its sender is sent.
+fn Station.exchange(edit self, session: Session, line: Str, time: Duration) -> Text {
+  var tx = Tx.for_test()
+  @answer(edit tx, session, protocol.parse_request(line), start + time)
+  @take_outbox(session).text
+}
+
+test "a heartbeat at the deadline is late, even if the timer hasn't run" {
+  var station = new_station(), tx = Tx.for_test()
+  north = station.sign_in(edit tx, "north")
+  _ = station.exchange(north, "TAKE 0", 0s)
+  expect station.exchange(north, "HEARTBEAT 1", 5s - 1us) == "OK\n"
+  expect station.exchange(north, "HEARTBEAT 1", 10s - 1us)
+    == "LIVE 2 automation silence\nERR stale\n"
+}
+
+test "a line from a connection that was replaced is ignored" {
+  var station = new_station(), tx = Tx.for_test()
+  replaced = station.sign_in(edit tx, "north")
+  _ = station.sign_in(edit tx, "north")
+  expect station.exchange(replaced, "TAKE 0", 0s) == "BYE replaced\n"
+  expect station.air.live.source == :automation
+}
