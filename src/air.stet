@@ -1,7 +1,8 @@
 // Who is on air, and the rules for changing that. Nothing here waits or reads the clock.
 //
 // Each spell on air is a *turn*, with a number that's never used again. Every command names the
-// turn that it's about, so one that arrives late can't act on a later turn.
+// turn that it's about, so one that arrives late can't act on a later turn. An offer reserves the
+// number of the turn that it would start.
 
 pub type Source = automation | studio(Text)
 pub type Turn = Int
@@ -9,25 +10,53 @@ pub type Timeout = Duration where it > 0s, "has to be more than zero"
 
 pub data Timeouts {
   heartbeat: Timeout,  // How long the live studio may go without a heartbeat.
+  accept: Timeout,     // How long an offer may wait to be accepted.
+  release: Timeout,    // How long an accepted offer may wait to be released.
 }
 
 pub type Command =
-  | heartbeat(Turn)  // The live source is still there.
-  | take_over(Turn)  // A studio ends automation's turn, and goes on air.
-  | sign_off(Turn)   // The live studio gives the air back to automation.
+  | heartbeat(Turn)                // The live source is still there.
+  | take_over(Turn)                // A studio ends automation's turn, and goes on air.
+  | sign_off(Turn)                 // The live studio gives the air back to automation.
+  | offer(turn: Turn, to: Source)  // The live source offers to end its turn.
+  | accept(Turn)                   // The studio agrees to the turn that it was offered.
+  | release(Turn)                  // The live source lets the accepted turn start.
 
 // Why a source went on air.
-pub type Cause = start | takeover | signoff | silence
+pub type Cause = start | takeover | handover | signoff | silence
+
+// Why a handover was canceled.
+pub type CancelReason = unanswered | unreleased | turn_ended
 
 // What everyone is told.
-pub type Notice = live(turn: Turn, source: Source, cause: Cause)
+pub type Notice =
+  | live(turn: Turn, source: Source, cause: Cause)
+  | offered(turn: Turn, to: Source)
+  | accepted(turn: Turn, to: Source)
+  | canceled(turn: Turn, reason: CancelReason)
 
-pub type Refusal = stale | not_yours | not_a_studio | studio_live
+pub type Refusal =
+  | stale
+  | not_yours
+  | not_a_studio
+  | studio_live
+  | already_live
+  | busy
+  | already_accepted
+  | not_accepted
 
 // `heard_at` is the time of the turn's last heartbeat, or else of its start.
 pub data Live { turn: Turn, source: Source, cause: Cause, heard_at: MonotonicTime }
 
-pub type Air { timeouts: Timeouts, pub readonly live: Live, last_turn: Turn }
+// `since` is when it was accepted, or else offered.
+pub data Handover { turn: Turn, to: Source, is_accepted: Bool, since: MonotonicTime }
+
+pub type Air {
+  timeouts: Timeouts,
+  pub readonly live: Live,
+  pub readonly handover: Handover? = none,
+  last_turn: Turn,
+}
 
 pub fn Air.new(timeouts: Timeouts, first_turn: Turn, now: MonotonicTime) -> Air {
   live = Live { turn: first_turn, source: :automation, cause: :start, heard_at: now }
@@ -35,23 +64,38 @@ pub fn Air.new(timeouts: Timeouts, first_turn: Turn, now: MonotonicTime) -> Air 
 }
 
 // The notices that bring a newcomer up to date.
-pub fn Air.status(self) -> List<Notice> { [:live(@live.turn, @live.source, @live.cause)] }
+pub fn Air.status(self) -> List<Notice> {
+  var notices: List<Notice> = [:live(@live.turn, @live.source, @live.cause)]
+  if @handover is some(handover) {
+    notices.push(:offered(handover.turn, handover.to))
+    if handover.is_accepted { notices.push(:accepted(handover.turn, handover.to)) }
+  }
+
+  notices
+}
 
 // When `expire` will next have something to do, unless a command comes first.
 pub fn Air.next_deadline(self) -> MonotonicTime? {
-  if @live.source is :automation { none } else { @live.heard_at + @timeouts.heartbeat }
+  lapses_at = @handover.map(handover => handover.since + @time_allowed(handover))
+  if @live.source is :automation { return lapses_at }
+  silent_at = @live.heard_at + @timeouts.heartbeat
+  min(silent_at, lapses_at else silent_at)
 }
+
+pub fn Air.is_overdue(self, now: MonotonicTime) -> Bool { @is_silent(now) or @has_lapsed(now) }
 
 // Applies the deadlines that have passed, and returns what everyone has to be told.
 pub fn Air.expire(edit self, now: MonotonicTime) -> List<Notice> {
-  if @is_silent(now) { @start_turn(:automation, :silence, now) } else { [] }
+  if @is_silent(now) { return @fall_back(:silence, now) }
+  if not @has_lapsed(now) { return [] }
+  @cancel_handover(if @handover?.is_accepted == true { :unreleased } else { :unanswered })
 }
 
 // Carries out a command, and returns what everyone has to be told.
 pub fn Air.obey(edit self, sender: Source, command: Command, now: MonotonicTime) -> List<Notice>
     fails Refusal {
   // `expire` has to come first, or a late message could slip in ahead of the timer.
-  proved require not @is_silent(now)
+  proved require not @is_overdue(now)
 
   match command {
     :heartbeat(turn) => {
@@ -63,19 +107,51 @@ pub fn Air.obey(edit self, sender: Source, command: Command, now: MonotonicTime)
       if turn != @live.turn { fail Refusal.stale }
       if sender is :automation { fail Refusal.not_a_studio }
       if @live.source is not :automation { fail Refusal.studio_live }
-      @start_turn(sender, :takeover, now)
+      if @handover is not none { fail Refusal.busy }
+      @start_turn(@reserve_turn(), sender, :takeover, now)
     }
     :sign_off(turn) => {
       @check_is_live(sender, turn)
       if sender is :automation { fail Refusal.not_a_studio }
-      @start_turn(:automation, :signoff, now)
+      @fall_back(:signoff, now)
+    }
+    :offer(turn, to) => {
+      @check_is_live(sender, turn)
+      if to is :automation { fail Refusal.not_a_studio }
+      if to == sender { fail Refusal.already_live }
+      if @handover is not none { fail Refusal.busy }
+      offered = @reserve_turn()
+      @handover = Handover { turn: offered, to, is_accepted: false, since: now }
+      [:offered(offered, to)]
+    }
+    :accept(turn) => {
+      handover = @handover_for(turn)
+      if sender != handover.to { fail Refusal.not_yours }
+      if handover.is_accepted { fail Refusal.already_accepted }
+      @handover = Handover { ..handover, is_accepted: true, since: now }
+      [:accepted(turn, sender)]
+    }
+    :release(turn) => {
+      handover = @handover_for(turn)
+      if sender != @live.source { fail Refusal.not_yours }
+      if not handover.is_accepted { fail Refusal.not_accepted }
+      @handover = none
+      @start_turn(turn, handover.to, :handover, now)
     }
   }
 }
 
 // Automation is the last resort, so it's never taken off for silence.
-pub fn Air.is_silent(self, now: MonotonicTime) -> Bool {
+fn Air.is_silent(self, now: MonotonicTime) -> Bool {
   @live.source is :studio(_) and now - @live.heard_at >= @timeouts.heartbeat
+}
+
+fn Air.has_lapsed(self, now: MonotonicTime) -> Bool {
+  @handover is some(handover) and now - handover.since >= @time_allowed(handover)
+}
+
+fn Air.time_allowed(self, handover: Handover) -> Duration {
+  if handover.is_accepted { @timeouts.release } else { @timeouts.accept }
 }
 
 fn Air.check_is_live(self, sender: Source, turn: Turn) fails Refusal {
@@ -83,8 +159,33 @@ fn Air.check_is_live(self, sender: Source, turn: Turn) fails Refusal {
   if sender != @live.source { fail Refusal.not_yours }
 }
 
-fn Air.start_turn(edit self, source: Source, cause: Cause, now: MonotonicTime) -> List<Notice> {
+fn Air.handover_for(self, turn: Turn) -> Handover fails Refusal {
+  if @handover is some(handover) and handover.turn == turn { handover } else { fail Refusal.stale }
+}
+
+fn Air.reserve_turn(edit self) -> Turn {
   @last_turn += 1
-  @live = Live { turn: @last_turn, source, cause, heard_at: now }
-  [:live(@last_turn, source, cause)]
+  @last_turn
+}
+
+fn Air.start_turn(
+  edit self,
+  turn: Turn,
+  source: Source,
+  cause: Cause,
+  now: MonotonicTime,
+) -> List<Notice> {
+  @live = Live { turn, source, cause, heard_at: now }
+  [:live(turn, source, cause)]
+}
+
+// Ends the live studio's turn and any handover from it, and puts automation on air.
+fn Air.fall_back(edit self, cause: Cause, now: MonotonicTime) -> List<Notice> {
+  canceled = @cancel_handover(:turn_ended)
+  canceled + @start_turn(@reserve_turn(), :automation, cause, now)
+}
+
+fn Air.cancel_handover(edit self, reason: CancelReason) -> List<Notice> {
+  handover = @handover.take() else return []
+  [:canceled(handover.turn, reason)]
 }

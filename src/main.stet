@@ -15,13 +15,20 @@ import ./timer
 data Options is cli.Cli {
   listen: net.Address,              // where studios and automation connect
   heartbeat_timeout: Timeout = 5s,  // how long the live studio may go without a heartbeat
+  accept_timeout: Timeout = 30s,    // how long an offer may wait to be accepted
+  release_timeout: Timeout = 60s,   // how long an accepted offer may wait to be released
 }
 
 // The exit code is 2 for a bad option or setting, and 1 for any other failure.
 fn main() {
   options = cli.read<Options>("airtime")
   tokens = read_tokens()
-  timeouts = Timeouts { heartbeat: options.heartbeat_timeout }
+  timeouts = Timeouts {
+    heartbeat: options.heartbeat_timeout,
+    accept: options.accept_timeout,
+    release: options.release_timeout,
+  }
+
   with Shared = station.new(Air(timeouts, first_turn(), Clock.monotonic())) {
     has_listened = listener.serve(
       options.listen.host,

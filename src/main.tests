@@ -260,3 +260,107 @@ test "half a line holds up neither the fallback nor the news of it" with scenari
     script.refused("north", "EAT #1", "stale")
   })
 }
+
+// Keeps north's turn #1 alive for about that long, and returns the notices that north hears.
+fn Script.stay_live(self, seconds: Int) -> List<Text> {
+  var heard = List<Text>()
+  for _ in 0..seconds {
+    wait(900ms)
+    heard.append(@send("north", "HEARTBEAT #1"))
+  }
+
+  heard.filter(line => line != "OK")
+}
+
+test "the air changes hands at the release, and everyone is told" with scenarios {
+  with_sources(script => {
+    script.run("automation", "OFFER #0 north")
+    script.run("north", "ACCEPT #1")
+    script.run("automation", "RELEASE #1")
+    script.run("north", "OFFER #1 south")
+    script.run("south", "ACCEPT #2")
+    expect script.shorten(sign_in("east"))
+      == ["LIVE #1 north handover", "OFFERED #2 south", "ACCEPTED #2 south", "OK east"]
+
+    script.run("north", "RELEASE #2")
+    expect script.receive("automation")
+      == ["OFFERED #2 south", "ACCEPTED #2 south", "LIVE #2 south handover"]
+    for name in ["south", "east"] { expect script.receive(name) == ["LIVE #2 south handover"] }
+    script.refused("north", "HEARTBEAT #1", "stale")
+
+    // South has a whole timeout from the release, and never sends a heartbeat.
+    wait(4s)
+    expect script.receive("east") == []
+    wait(500ms)
+    expect script.receive("east") == ["LIVE #3 automation silence"]
+  })
+}
+
+test "each step of a handover has to come in order, from the right source" with scenarios {
+  with_sources(script => {
+    script.run("north", "TAKE #0")
+    script.refused("south", "OFFER #1 south", "not_yours")
+    script.refused("north", "OFFER #1 north", "already_live")
+    script.refused("north", "OFFER #1 automation", "not_a_studio")
+    script.refused("south", "ACCEPT #2", "stale")
+    script.run("north", "OFFER #1 south")
+    script.refused("north", "OFFER #1 south", "busy")
+    script.refused("north", "RELEASE #2", "not_accepted")
+    script.refused("north", "ACCEPT #2", "not_yours")
+    script.run("south", "ACCEPT #2")
+    script.refused("south", "ACCEPT #2", "already_accepted")
+    script.refused("south", "RELEASE #2", "not_yours")
+    script.run("north", "RELEASE #2")
+  })
+}
+
+test "an offer that goes unanswered leaves the live studio on air" with scenarios {
+  with_sources(script => {
+    script.run("north", "TAKE #0")
+    script.run("north", "OFFER #1 south")
+    expect script.stay_live(29) == []
+    expect script.stay_live(2) == ["CANCELED #2 unanswered"]
+
+    // The old offer's acceptance doesn't count for a new one.
+    script.run("north", "OFFER #1 south")
+    script.refused("south", "ACCEPT #2", "stale")
+    script.refused("north", "RELEASE #3", "not_accepted")
+  })
+}
+
+test "an offer that is accepted but never released leaves the live studio on air" with scenarios {
+  with_sources(script => {
+    script.run("north", "TAKE #0")
+    script.run("north", "OFFER #1 south")
+    expect script.stay_live(10) == []
+    script.run("south", "ACCEPT #2")
+    expect script.stay_live(59) == ["ACCEPTED #2 south"]
+    expect script.stay_live(2) == ["CANCELED #2 unreleased"]
+    expect script.send("north", "RELEASE #2") == ["ERR stale"]
+    expect script.send("north", "STATUS") == ["LIVE #1 north takeover", "OK"]
+  })
+}
+
+test "automation's offer holds off a takeover only until it lapses" with scenarios {
+  with_sources(script => {
+    script.run("automation", "OFFER #0 north")
+    script.refused("south", "TAKE #0", "busy")
+    wait(30s)
+    expect script.receive("south") == ["CANCELED #1 unanswered"]
+    script.run("south", "TAKE #0")
+  })
+}
+
+test "silence cancels a handover, and its acceptance is then worthless" with scenarios {
+  with_sources(script => {
+    script.run("north", "TAKE #0")
+    script.run("north", "OFFER #1 south")
+    script.run("south", "ACCEPT #2")
+    wait(5s)
+    expect script.receive("south") == ["CANCELED #2 turn_ended", "LIVE #3 automation silence"]
+    script.refused("north", "RELEASE #2", "stale")
+    script.refused("automation", "RELEASE #2", "stale")
+    script.refused("south", "ACCEPT #2", "stale")
+    script.refused("south", "HEARTBEAT #2", "stale")
+  })
+}

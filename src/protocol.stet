@@ -32,6 +32,9 @@ pub fn parse_request(line: [u8]) -> Request? {
     ["HEARTBEAT", turn] => :command(:heartbeat(try parse_turn(turn)))
     ["TAKE", turn] => :command(:take_over(try parse_turn(turn)))
     ["SIGNOFF", turn] => :command(:sign_off(try parse_turn(turn)))
+    ["OFFER", turn, name] => :command(:offer(try parse_turn(turn), source_named(name)))
+    ["ACCEPT", turn] => :command(:accept(try parse_turn(turn)))
+    ["RELEASE", turn] => :command(:release(try parse_turn(turn)))
     else => none
   }
 }
@@ -41,5 +44,8 @@ fn parse_turn(word: Str) -> Turn? { Int.of(try word.to_u64()) }
 pub fn notice_line(notice: Notice) -> Text {
   match notice {
     :live(turn, source, cause) => "LIVE {turn} {name_of(source)} {cause.name}"
+    :offered(turn, to) => "OFFERED {turn} {name_of(to)}"
+    :accepted(turn, to) => "ACCEPTED {turn} {name_of(to)}"
+    :canceled(turn, reason) => "CANCELED {turn} {reason.name}"
   }
 }

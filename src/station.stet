@@ -71,7 +71,7 @@ pub fn Station.answer(
 
 fn Station.obey(edit self, edit tx: Tx, name: Str, command: Command, now: MonotonicTime)
     fails Refusal {
-  proved require not @air.is_silent(now)
+  proved require not @air.is_overdue(now)
 
   notices = @air.obey(protocol.source_named(name), command, now)
   @announce(edit tx, notices)

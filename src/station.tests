@@ -2,7 +2,9 @@ import ./air { Timeouts }
 
 const start = MonotonicTime.distant_past()
 
-fn new_station() -> Station { Station { air: Air(Timeouts { heartbeat: 5s }, 0, start) } }
+fn new_station() -> Station {
+  Station { air: Air(Timeouts { heartbeat: 5s, accept: 3s, release: 2s }, 0, start) }
+}
 
 // Handles a line at the given time since the start, and returns all that its sender is sent.
 fn Station.exchange(edit self, session: Session, line: Str, time: Duration) -> Text {
