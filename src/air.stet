@@ -21,12 +21,13 @@ pub type Command =
   | offer(turn: Turn, to: Source)  // The live source offers to end its turn.
   | accept(Turn)                   // The studio agrees to the turn that it was offered.
   | release(Turn)                  // The live source lets the accepted turn start.
+  | cancel(Turn)                   // Either side calls the handover off.
 
 // Why a source went on air.
 pub type Cause = start | takeover | handover | signoff | silence
 
 // Why a handover was canceled.
-pub type CancelReason = unanswered | unreleased | turn_ended
+pub type CancelReason = unanswered | unreleased | withdrawn | declined | disconnected | turn_ended
 
 // What everyone is told.
 pub type Notice =
@@ -41,6 +42,7 @@ pub type Refusal =
   | not_a_studio
   | studio_live
   | already_live
+  | not_connected
   | busy
   | already_accepted
   | not_accepted
@@ -138,7 +140,18 @@ pub fn Air.obey(edit self, sender: Source, command: Command, now: MonotonicTime)
       @handover = none
       @start_turn(turn, handover.to, :handover, now)
     }
+    :cancel(turn) => {
+      handover = @handover_for(turn)
+      if sender != @live.source and sender != handover.to { fail Refusal.not_yours }
+      @cancel_handover(if sender == handover.to { :declined } else { :withdrawn })
+    }
   }
+}
+
+// Cancels any handover to a source whose connection has ended, since it may no longer be ready.
+// The live source stays on air, and can reconnect before its heartbeat is due.
+pub fn Air.disconnect(edit self, source: Source) -> List<Notice> {
+  if @handover?.to == source { @cancel_handover(:disconnected) } else { [] }
 }
 
 // Automation is the last resort, so it's never taken off for silence.

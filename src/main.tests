@@ -364,3 +364,61 @@ test "silence cancels a handover, and its acceptance is then worthless" with sce
     script.refused("south", "HEARTBEAT #2", "stale")
   })
 }
+
+test "either side can call a handover off, and nobody else can" with scenarios {
+  with_sources(script => {
+    script.run("north", "TAKE #0")
+    script.run("north", "OFFER #1 south")
+    script.refused("automation", "CANCEL #2", "not_yours")
+    expect script.send("north", "CANCEL #2") == ["CANCELED #2 withdrawn", "OK"]
+
+    script.run("north", "OFFER #1 south")
+    script.run("south", "ACCEPT #3")
+    expect script.send("south", "CANCEL #3") == ["CANCELED #3 declined", "OK"]
+    script.refused("north", "RELEASE #3", "stale")
+  })
+}
+
+test "the air isn't handed to a studio whose connection has ended" with scenarios {
+  with_sources(script => {
+    script.refused("automation", "OFFER #0 east", "not_connected")
+    script.run("automation", "OFFER #0 south")
+    script.run("south", "ACCEPT #1")
+    close("north")
+    expect script.receive("automation") == ["ACCEPTED #1 south"]
+    close("south")
+    expect script.receive("automation") == ["CANCELED #1 disconnected"]
+    script.refused("automation", "RELEASE #1", "stale")
+    script.refused("automation", "OFFER #0 south", "not_connected")
+  })
+}
+
+test "an acceptance doesn't carry over to a new connection" with scenarios {
+  with_sources(script => {
+    script.run("automation", "OFFER #0 south")
+    script.run("south", "ACCEPT #1")
+    expect script.send("new", "HELLO {token("south")}") == ["LIVE #0 automation start", "OK south"]
+    expect script.receive("automation") == ["ACCEPTED #1 south", "CANCELED #1 disconnected"]
+    script.refused("new", "ACCEPT #1", "stale")
+  })
+}
+
+test "when a release and a cancel cross, everyone hears the same outcome" with scenarios {
+  with_sources(script => {
+    script.run("automation", "OFFER #0 south")
+    script.run("south", "ACCEPT #1")
+    for name in ["automation", "north"] { _ = receive(name) }
+    (releaser, canceler) = simulate(
+      only: [],
+      () => tasks.all(
+        () => script.send("automation", "RELEASE #1"),
+        () => script.send("south", "CANCEL #1"),
+      ),
+    )
+    was_released = releaser.has("OK")
+    outcome = if was_released { "LIVE #1 south handover" } else { "CANCELED #1 declined" }
+    expect releaser == [outcome, if was_released { "OK" } else { "ERR stale" }]
+    expect canceler == [outcome, if was_released { "ERR stale" } else { "OK" }]
+    expect script.receive("north") == [outcome]
+  })
+}

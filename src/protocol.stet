@@ -35,6 +35,7 @@ pub fn parse_request(line: [u8]) -> Request? {
     ["OFFER", turn, name] => :command(:offer(try parse_turn(turn), source_named(name)))
     ["ACCEPT", turn] => :command(:accept(try parse_turn(turn)))
     ["RELEASE", turn] => :command(:release(try parse_turn(turn)))
+    ["CANCEL", turn] => :command(:cancel(try parse_turn(turn)))
     else => none
   }
 }

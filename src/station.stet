@@ -35,6 +35,7 @@ pub fn output_key(name: Str) -> tasks.Notify { output_added.derive_from_text(nam
 
 // The newest connection wins, so that a dead one can't lock a studio out.
 pub fn Station.sign_in(edit self, edit tx: Tx, name: Str) -> Session {
+  @remove_client(edit tx, name)
   @last_session_id += 1
   @clients.put(name, Client { session_id: @last_session_id })
   tx.log_after_commit("signed in: {name}")
@@ -44,9 +45,15 @@ pub fn Station.sign_in(edit self, edit tx: Tx, name: Str) -> Session {
 }
 
 pub fn Station.sign_out(edit self, edit tx: Tx, session: Session) {
-  if not @is_current(session) { return }
-  @clients.remove(session.name)
-  tx.log_after_commit("signed out: {session.name}")
+  if @is_current(session) { @remove_client(edit tx, session.name) }
+}
+
+fn Station.remove_client(edit self, edit tx: Tx, name: Str) {
+  if not @clients.has(name) { return }
+  @clients.remove(name)
+  tx.log_after_commit("signed out: {name}")
+  notices = @air.disconnect(protocol.source_named(name))
+  @announce(edit tx, notices)
 }
 
 // Answers a line, which is none if it couldn't be parsed. The reply follows any notices it causes.
@@ -73,6 +80,7 @@ fn Station.obey(edit self, edit tx: Tx, name: Str, command: Command, now: Monoto
     fails Refusal {
   proved require not @air.is_overdue(now)
 
+  if command is :offer(_, :studio(to)) and not @clients.has(to) { fail Refusal.not_connected }
   notices = @air.obey(protocol.source_named(name), command, now)
   @announce(edit tx, notices)
   tx.wake_all(air_changed)
