@@ -5,6 +5,7 @@ import tasks
 import ./air { Air, Command, Notice, Refusal }
 import ./protocol { Request }
 
+pub const max_outbox_size = 64 << 10  // A client that falls further behind is disconnected.
 const output_added = tasks.Notify.new()
 pub const air_changed = tasks.Notify.new()
 
@@ -117,6 +118,14 @@ fn Station.tell_status(edit self, edit tx: Tx, name: Str) {
 }
 
 fn Station.tell(edit self, edit tx: Tx, name: Str, line: Str) {
-  @clients.at_to_edit(name).outbox.text.add("{line}\n")
+  edit outbox = @clients.at_to_edit(name).outbox
+  if outbox.is_last { return }
+  outbox.text.add("{line}\n")
+
+  // The backlog is dropped, since the client will get the current status when it signs in again.
+  if outbox.text.size > max_outbox_size {
+    outbox = Outbox { text: "BYE too_slow\n", is_last: true }
+  }
+
   tx.wake_all(output_key(name))
 }

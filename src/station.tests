@@ -29,3 +29,17 @@ test "a line from a connection that was replaced is ignored" {
   expect station.exchange(replaced, "TAKE 0", 0s) == "BYE replaced\n"
   expect station.air.live.source == :automation
 }
+
+test "a client that falls too far behind is dropped, and the others miss nothing" {
+  var station = new_station(), tx = Tx.for_test()
+  north = station.sign_in(edit tx, "north")
+  slow = station.sign_in(edit tx, "south")
+  _ = station.take_outbox(north)
+  for turn in 0..4000 by 2 {
+    expect station.exchange(north, "TAKE {turn}", 0s) == "LIVE {turn + 1} north takeover\nOK\n"
+    expect station.exchange(north, "SIGNOFF {turn + 1}", 0s)
+      == "LIVE {turn + 2} automation signoff\nOK\n"
+  }
+
+  expect station.take_outbox(slow) == Outbox { text: "BYE too_slow\n", is_last: true }
+}

@@ -10,6 +10,7 @@ import ./station { Session, Shared }
 
 pub const options: listener.Options = listener.Options {
   files_per_connection: 0,
+  memory_per_connection: (20 << 10) + 2 * station.max_outbox_size,  // One fills as one is sent.
   shutdown_timeout: 4s,
   limits: tasks.Limits { cpu: :per_slice(10s), memory: 2 << 20 },
 }
