@@ -59,6 +59,40 @@ pub type Air {
   pub readonly handover: Handover? = none,
   last_turn: Turn,
 }
+  claim @live.turn <= @last_turn
+  claim if @handover is some(handover) {
+    @live.turn < handover.turn <= @last_turn
+      and handover.to is :studio(_)
+      and handover.to != @live.source
+  }
+  // A turn that has ended, or whose offer was canceled, never comes back.
+  claim every method {
+    every turn: Turn {
+      if (old self).is_over(turn) { @is_over(turn) }
+    }
+  }
+  // A turn's number always means the same source.
+  claim every method {
+    if @live.turn == old @live.turn { @live.source == old @live.source }
+  }
+
+spec fn Air.is_over(self, turn: Turn) -> Bool {
+  turn <= @last_turn and turn != @live.turn and @handover?.turn != turn
+}
+
+spec fn turn_of(command: Command) -> Turn {
+  match command {
+    :heartbeat(turn) | :take_over(turn) | :sign_off(turn) | :offer(turn, _) => turn
+    :accept(turn) | :release(turn) | :cancel(turn) => turn
+  }
+}
+
+// The notices name the new live source if there was a switch, and name none if there wasn't.
+spec fn reports_switch(notices: [Notice], before: Live, after: Live) -> Bool {
+  switches = notices.filter(notice => notice is :live(_, _, _))
+  if after.turn == before.turn { return switches.is_empty() }
+  switches.size == 1 and switches[0] == :live(after.turn, after.source, after.cause)
+}
 
 pub fn Air.new(timeouts: Timeouts, first_turn: Turn, now: MonotonicTime) -> Air {
   live = Live { turn: first_turn, source: :automation, cause: :start, heard_at: now }
@@ -78,6 +112,11 @@ pub fn Air.status(self) -> List<Notice> {
 
 // When `expire` will next have something to do, unless a command comes first.
 pub fn Air.next_deadline(self) -> MonotonicTime? {
+  // A timer that sleeps until then never oversleeps.
+  claim every now: MonotonicTime {
+    if @is_overdue(now) { result is some(time) and time <= now }
+  }
+
   lapses_at = @handover.map(handover => handover.since + @time_allowed(handover))
   if @live.source is :automation { return lapses_at }
   silent_at = @live.heard_at + @timeouts.heartbeat
@@ -88,7 +127,18 @@ pub fn Air.is_overdue(self, now: MonotonicTime) -> Bool { @is_silent(now) or @ha
 
 // Applies the deadlines that have passed, and returns what everyone has to be told.
 pub fn Air.expire(edit self, now: MonotonicTime) -> List<Notice> {
-  if @is_silent(now) { return @fall_back(:silence, now) }
+  // Silence puts automation on air and cancels any handover. No other deadline changes who is live.
+  claim if old @live.source is :studio(_) and now - old @live.heard_at >= @timeouts.heartbeat {
+    @live.source is :automation and @handover is none
+  } else {
+    @live == old @live
+  }
+
+  claim @handover is none or @handover == old @handover
+  claim not @is_overdue(now)
+  claim reports_switch(result, old @live, @live)
+
+  if @is_silent(now) { return @cut_to(:automation, :silence, now) }
   if not @has_lapsed(now) { return [] }
   @cancel_handover(if @handover?.is_accepted == true { :unreleased } else { :unanswered })
 }
@@ -98,6 +148,58 @@ pub fn Air.obey(edit self, sender: Source, command: Command, now: MonotonicTime)
     fails Refusal {
   // `expire` has to come first, or a late message could slip in ahead of the timer.
   proved require not @is_overdue(now)
+
+  claim if fails { self == old self } else { reports_switch(result, old @live, @live) }
+
+  // A message about a turn that is over is refused, and so is any from a studio that went silent.
+  claim if (old self).is_over(turn_of(command)) { fails }
+  claim if old @live.source is :studio(_) { now - old @live.heard_at < @timeouts.heartbeat }
+
+  // A studio loses the air only by its own command.
+  claim if old @live.source is :studio(_) and sender != old @live.source { @live == old @live }
+
+  // These are the only commands that change who is live, or put off the fallback.
+  claim if @live != old @live {
+    match command {
+      :heartbeat(_) => sender == old @live.source and @live == Live { ..old @live, heard_at: now }
+      :take_over(turn) =>
+        turn == old @live.turn and old @live.source is :automation and @live.source == sender
+      :sign_off(_) => sender == old @live.source and @live.source is :automation
+      :release(turn) => sender == old @live.source
+        and old @handover is some(handover)
+        and handover.is_accepted
+        and handover.turn == turn
+        and @live.source == handover.to
+      :offer(_, _) | :accept(_) | :cancel(_) => false
+    }
+  }
+
+  // Only the live source makes an offer, only its studio accepts it, and it ends with the turn.
+  claim if @handover is some(handover) and @handover != old @handover {
+    if handover.is_accepted {
+      sender == handover.to
+        and command == :accept(handover.turn)
+        and old @handover is some(offer)
+        and offer.turn == handover.turn
+        and offer.to == sender
+    } else {
+      sender == @live.source and command == :offer(@live.turn, handover.to)
+    }
+  }
+
+  claim if @live.turn != old @live.turn { @handover is none and @live.heard_at == now }
+
+  // A heartbeat or a release that's in order always works.
+  claim if sender == old @live.source and command == :heartbeat(old @live.turn) {
+    succeeds and @live.heard_at == now
+  }
+
+  claim if old @handover is some(handover)
+      and handover.is_accepted
+      and sender == old @live.source
+      and command == :release(handover.turn) {
+    succeeds and @live.source == handover.to
+  }
 
   match command {
     :heartbeat(turn) => {
@@ -110,21 +212,21 @@ pub fn Air.obey(edit self, sender: Source, command: Command, now: MonotonicTime)
       if sender is :automation { fail Refusal.not_a_studio }
       if @live.source is not :automation { fail Refusal.studio_live }
       if @handover is not none { fail Refusal.busy }
-      @start_turn(@reserve_turn(), sender, :takeover, now)
+      @cut_to(sender, :takeover, now)
     }
     :sign_off(turn) => {
       @check_is_live(sender, turn)
       if sender is :automation { fail Refusal.not_a_studio }
-      @fall_back(:signoff, now)
+      @cut_to(:automation, :signoff, now)
     }
     :offer(turn, to) => {
       @check_is_live(sender, turn)
       if to is :automation { fail Refusal.not_a_studio }
       if to == sender { fail Refusal.already_live }
       if @handover is not none { fail Refusal.busy }
-      offered = @reserve_turn()
-      @handover = Handover { turn: offered, to, is_accepted: false, since: now }
-      [:offered(offered, to)]
+      @last_turn += 1
+      @handover = Handover { turn: @last_turn, to, is_accepted: false, since: now }
+      [:offered(@last_turn, to)]
     }
     :accept(turn) => {
       handover = @handover_for(turn)
@@ -138,7 +240,8 @@ pub fn Air.obey(edit self, sender: Source, command: Command, now: MonotonicTime)
       if sender != @live.source { fail Refusal.not_yours }
       if not handover.is_accepted { fail Refusal.not_accepted }
       @handover = none
-      @start_turn(turn, handover.to, :handover, now)
+      @live = Live { turn, source: handover.to, cause: :handover, heard_at: now }
+      [:live(turn, handover.to, :handover)]
     }
     :cancel(turn) => {
       handover = @handover_for(turn)
@@ -151,6 +254,9 @@ pub fn Air.obey(edit self, sender: Source, command: Command, now: MonotonicTime)
 // Cancels any handover to a source whose connection has ended, since it may no longer be ready.
 // The live source stays on air, and can reconnect before its heartbeat is due.
 pub fn Air.disconnect(edit self, source: Source) -> List<Notice> {
+  claim @live == old @live and reports_switch(result, @live, @live)
+  claim @handover == if (old @handover)?.to == source { none } else { old @handover }
+
   if @handover?.to == source { @cancel_handover(:disconnected) } else { [] }
 }
 
@@ -176,26 +282,13 @@ fn Air.handover_for(self, turn: Turn) -> Handover fails Refusal {
   if @handover is some(handover) and handover.turn == turn { handover } else { fail Refusal.stale }
 }
 
-fn Air.reserve_turn(edit self) -> Turn {
+// Puts a source on air without a handover, and cancels any that's unfinished.
+fn Air.cut_to(edit self, source: Source, cause: Cause, now: MonotonicTime) -> List<Notice> {
+  var notices = @cancel_handover(:turn_ended)
   @last_turn += 1
-  @last_turn
-}
-
-fn Air.start_turn(
-  edit self,
-  turn: Turn,
-  source: Source,
-  cause: Cause,
-  now: MonotonicTime,
-) -> List<Notice> {
-  @live = Live { turn, source, cause, heard_at: now }
-  [:live(turn, source, cause)]
-}
-
-// Ends the live studio's turn and any handover from it, and puts automation on air.
-fn Air.fall_back(edit self, cause: Cause, now: MonotonicTime) -> List<Notice> {
-  canceled = @cancel_handover(:turn_ended)
-  canceled + @start_turn(@reserve_turn(), :automation, cause, now)
+  @live = Live { turn: @last_turn, source, cause, heard_at: now }
+  notices.push(:live(@last_turn, source, cause))
+  notices
 }
 
 fn Air.cancel_handover(edit self, reason: CancelReason) -> List<Notice> {
