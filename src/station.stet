@@ -25,10 +25,12 @@ pub type Station {
   last_session_id: Int = 0,
 }
 
+pub fn Station.new(air: Air) -> Station { Station { air } }
+
 fn Station.visit_tables(edit self, edit visitor: Visitor) { @clients.visit(edit visitor) }
 
 pub fn new(air: Air) -> SharedState<Station> {
-  shared_state.new(Station { air }, Station.visit_tables)
+  shared_state.new(Station(air), Station.visit_tables)
 }
 
 // This is woken whenever `has_output` may have become true for a session with this name.

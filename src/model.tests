@@ -1,0 +1,228 @@
+// Compares the station with a plain model of README.md's protocol, which shares no code with it.
+// The model only speaks text, and counts its deadlines down in whole seconds.
+import shared_state { Tx }
+import ./air { Air, Timeouts }
+import ./protocol
+import ./station { Session, Station }
+
+const heartbeat_seconds = 5
+const accept_seconds = 3
+const release_seconds = 4
+
+type Name = automation | north | south
+
+table Verb  | word: Str {
+  heartbeat | "HEARTBEAT"
+  take_over | "TAKE"
+  signoff   | "SIGNOFF"
+  offer     | "OFFER"
+  accept    | "ACCEPT"
+  release   | "RELEASE"
+  cancel    | "CANCEL"
+}
+
+data Model {
+  turn: Int = 0,
+  live: Name = :automation,
+  cause: Text = "start",
+  heartbeat_left: Int = 0,
+  offer: Int = 0,  // This is 0 when there's no handover.
+  offered_to: Name = :automation,
+  is_accepted: Bool = false,
+  offer_left: Int = 0,
+  next_turn: Int = 1,
+  unread: Map<Name, Text> = Map(),  // This has an entry for each source that's connected.
+}
+
+fn Model.announce(edit self, line: Str) {
+  for name in @unread.keys() { @unread.get_or_insert(name, "").add("{line}\n") }
+}
+
+fn Model.cancel(edit self, reason: Str) {
+  if @offer != 0 { @announce("CANCELED {@offer} {reason}") }
+  @offer = 0
+}
+
+fn Model.switch(edit self, turn: Int, to: Name, cause: Str) {
+  @cancel("turn_ended")
+  @turn = turn
+  @next_turn = max(@next_turn, turn + 1)
+  @live = to
+  @cause = cause
+  @heartbeat_left = heartbeat_seconds
+  @announce("LIVE {turn} {to.name} {cause}")
+}
+
+fn Model.tick(edit self) {
+  @heartbeat_left -= 1
+  @offer_left -= 1
+  if @live != :automation and @heartbeat_left == 0 { @switch(@next_turn, :automation, "silence") }
+  if @offer_left == 0 {
+    @cancel(if @is_accepted { "unreleased" } else { "unanswered" })
+  }
+}
+
+fn Model.disconnect(edit self, name: Name) {
+  @unread.swap_remove(name)
+  if @offered_to == name { @cancel("disconnected") }
+}
+
+fn Model.connect(edit self, name: Name) {
+  @disconnect(name)
+  var text = "LIVE {@turn} {@live.name} {@cause}\n"
+  if @offer != 0 { text.add("OFFERED {@offer} {@offered_to.name}\n") }
+  if @offer != 0 and @is_accepted { text.add("ACCEPTED {@offer} {@offered_to.name}\n") }
+  @unread[name] = "{text}OK {name.name}\n"
+}
+
+fn Model.allows(self, sender: Name, verb: Verb, turn: Int, to: Name) -> Bool {
+  is_own_turn = turn == @turn and sender == @live
+  is_offer = @offer != 0 and turn == @offer
+  match verb {
+    :heartbeat => is_own_turn
+    :take_over => turn == @turn and @live == :automation and sender != :automation and @offer == 0
+    :signoff => is_own_turn and sender != :automation
+    :offer => is_own_turn and @offer == 0 and to != :automation and to != sender and @unread.has(to)
+    :accept => is_offer and sender == @offered_to and not @is_accepted
+    :release => is_offer and sender == @live and @is_accepted
+    :cancel => is_offer and (sender == @live or sender == @offered_to)
+  }
+}
+
+fn Model.perform(edit self, sender: Name, verb: Verb, turn: Int, to: Name) {
+  match verb {
+    :heartbeat => @heartbeat_left = heartbeat_seconds
+    :take_over => @switch(@next_turn, sender, "takeover")
+    :signoff => @switch(@next_turn, :automation, "signoff")
+    :offer => {
+      @offer = @next_turn
+      @next_turn += 1
+      @offered_to = to
+      @is_accepted = false
+      @offer_left = accept_seconds
+      @announce("OFFERED {@offer} {to.name}")
+    }
+    :accept => {
+      @is_accepted = true
+      @offer_left = release_seconds
+      @announce("ACCEPTED {turn} {sender.name}")
+    }
+    :release => {
+      @offer = 0
+      @switch(turn, @offered_to, "handover")
+    }
+    :cancel => @cancel(if sender == @live { "withdrawn" } else { "declined" })
+  }
+}
+
+// The real station and the model, side by side.
+type Pair {
+  station: Station,
+  model: Model = Model {},
+  sessions: Map<Name, Session> = Map(),
+  now: MonotonicTime,
+}
+
+fn Pair.new() -> Pair {
+  now = MonotonicTime.distant_past()
+  timeouts = Timeouts {
+    heartbeat: heartbeat_seconds * 1s,
+    accept: accept_seconds * 1s,
+    release: release_seconds * 1s,
+  }
+
+  Pair { station: Station(Air(timeouts, 0, now)), now }
+}
+
+fn Pair.connect(edit self, name: Name) {
+  var tx = Tx.for_test()
+  @sessions[name] = @station.sign_in(edit tx, name.name)
+  @model.connect(name)
+}
+
+fn Pair.disconnect(edit self, name: Name) {
+  var tx = Tx.for_test()
+  @station.sign_out(edit tx, @sessions.swap_remove(name) else return)
+  @model.disconnect(name)
+}
+
+// Like the real timer, this only calls `expire` when the air says that a deadline has come.
+fn Pair.tick(edit self) {
+  var tx = Tx.for_test()
+  @now += 1s
+  if @station.air.next_deadline() == @now { @station.expire(edit tx, @now) }
+  @model.tick()
+}
+
+fn Pair.send(edit self, sender: Name, verb: Verb, turn: Int, to: Name) {
+  var tx = Tx.for_test()
+  session = copy (@sessions.get(sender) else return)
+  line = "{verb.word} {turn} {if verb is :offer { to.name } else { "" }}"
+  @station.answer(edit tx, session, protocol.parse_request(line), @now)
+  if @model.allows(sender, verb, turn, to) {
+    @model.perform(sender, verb, turn, to)
+    @model.unread.get_or_insert(sender, "").add("OK\n")
+  } else {
+    // The model doesn't choose among the reasons. main.tests has an example of each.
+    reply = @station.take_outbox(session).text
+    expect reply.starts_with("ERR ") and reply != "ERR bad_command\n" and reply.count("\n") == 1
+  }
+}
+
+fn Pair.expect_same_output(edit self) {
+  for name, session in @sessions {
+    expect @station.take_outbox(session).text == @model.unread.get(name)
+    @model.unread[name] = ""
+  }
+}
+
+type Seconds = Int where 1 <= it <= 6
+type Age = Int where 0 <= it <= 4
+
+type Step =
+  | connect(Name)
+  | disconnect(Name)
+  | wait(Seconds)
+  | any_command(sender: Name, verb: Verb, age: Age, to: Name)
+  | proper_command(verb: Verb, studio: Name)
+  | advance_handover(to: Name)  // Without this, few runs would get as far as a release.
+
+// Sends a command from the source that should send it, with the number that it should have.
+fn Pair.send_properly(edit self, verb: Verb, studio: Name) {
+  match verb {
+    :heartbeat | :signoff | :offer => @send(@model.live, verb, @model.turn, studio)
+    :take_over => @send(studio, verb, @model.turn, studio)
+    :accept => @send(@model.offered_to, verb, @model.offer, studio)
+    :release => @send(@model.live, verb, @model.offer, studio)
+    :cancel => @send(studio, verb, @model.offer, studio)
+  }
+}
+
+test "every client hears just what the model says" (steps: List<Step>) {
+  var pair = Pair()
+  for name in Name.all { pair.connect(name) }
+  pair.expect_same_output()
+  for step in steps {
+    match step {
+      :connect(name) => pair.connect(name)
+      :disconnect(name) => pair.disconnect(name)
+      :wait(seconds) => for _ in 0..seconds { pair.tick() }
+      :any_command(sender, verb, age, to) =>
+        pair.send(sender, verb, max(pair.model.next_turn - age, 0), to)
+      :proper_command(verb, studio) => pair.send_properly(verb, studio)
+      :advance_handover(to) => {
+        verb: Verb = if pair.model.offer == 0 {
+          :offer
+        } else if pair.model.is_accepted {
+          :release
+        } else {
+          :accept
+        }
+
+        pair.send_properly(verb, to)
+      }
+    }
+
+    pair.expect_same_output()
+  }
+}
