@@ -198,6 +198,17 @@ fn Pair.send_properly(edit self, verb: Verb, studio: Name) {
   }
 }
 
+// Sends each command that has a current number and still has to be refused.
+fn Pair.send_near_misses(edit self) {
+  for sender in Name.all {
+    for verb in Verb.all {
+      for turn in [@model.turn, @model.offer] {
+        if not @model.allows(sender, verb, turn, :south) { @send(sender, verb, turn, :south) }
+      }
+    }
+  }
+}
+
 test "every client hears just what the model says" (steps: List<Step>) {
   var pair = Pair()
   for name in Name.all { pair.connect(name) }
@@ -223,6 +234,8 @@ test "every client hears just what the model says" (steps: List<Step>) {
       }
     }
 
+    pair.expect_same_output()
+    pair.send_near_misses()
     pair.expect_same_output()
   }
 }
