@@ -1,6 +1,8 @@
 // TOKENS=automation:TOKEN,NAME:TOKEN,… airtime --listen HOST:PORT [OPTION…]
 //
 // Decides which of a radio station's sources is on air. README.md describes the protocol.
+must only panic explicitly
+
 import cli
 import net
 import tasks

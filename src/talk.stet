@@ -23,6 +23,11 @@ fn sign_out(session: Session) {
 }
 
 pub fn handle_connection(edit connection: listener.Connection, tokens: config.Tokens) {
+  // A client is only signed in under the name that its token belongs to.
+  claim before station.Station.sign_in(name: name) {
+    last auth_throttle.verify_token_text returned outcome and outcome == :valid(name)
+  }
+
   connection.mark_idle()
   line = connection.read_line(max_line_size)
   token = protocol.parse_hello(line) else return connection.send("BYE hello_first\n")
