@@ -17,3 +17,16 @@
    other old message.
 6. Nobody can speak for a source without its token.
 7. A slow or broken client doesn't hold up the others, or the fallback to automation.
+
+## Other rules
+- A message that the server reads exactly at its deadline is late.
+- A new turn has a whole heartbeat timeout from its start.
+- Automation stays live whether or not it's connected, and is told the status when it signs in.
+- A live studio whose connection ends stays on air until its heartbeat is due. If it signs in again
+  by then, it carries on with the same turn, and any offer that it made still stands.
+- A source has one connection. Signing in again ends the earlier one.
+- A handover is canceled when the connection of the studio that was offered the air ends or is replaced.
+- A connection is closed after 60 seconds of silence, unless it has signed in.
+- A client is disconnected when 64 KB of output is waiting for it, or it has read nothing of a
+  blocked send for 60 seconds.
+- Deadlines go by elapsed time, so changing the date doesn't move them.

@@ -1,3 +1,118 @@
 # Studio airtime handover server
 
-A TCP line server that decides which of a radio station's sources is on air.
+A TCP line server that decides which of a radio station's sources is on air. Studios hand over to
+each other by offer, accept and release, and automation goes on air when the live studio goes quiet.
+
+## Running it
+Build it with `stet build`. Give each source a name and a secret token, and name one `automation`:
+
+    export TOKENS=automation:change-me-automation,north:change-me-north-1,south:change-me-south-1
+    tmp/main --listen 127.0.0.1:9000
+
+Real tokens should be random, as from `openssl rand -hex 16`. Nothing is encrypted, so keep the
+server on a network that you trust. A name is 1 to 64 letters, digits, `-` or `_`.
+
+| Option | Default | How long |
+|-|-|-|
+| `--heartbeat-timeout` | `5s` | the live studio may go without a heartbeat |
+| `--accept-timeout` | `30s` | an offer may wait to be accepted |
+| `--release-timeout` | `60s` | an accepted offer may wait to be released |
+
+## The protocol
+Each spell on air is a **turn**, with its own number. Commands name the turn that they're about, so
+a late one can't act on a later turn. An offer has the number of the turn that it would start.
+Numbers start at random in each run, so copy them from the notices.
+
+Here north takes over from automation and hands over to south, which then goes quiet. This is
+north's connection, with `>` before what it sends. The numbers are shortened.
+
+    > HELLO change-me-north-1
+    LIVE 700 automation start
+    OK north
+    > TAKE 700
+    LIVE 701 north takeover
+    OK
+    > HEARTBEAT 701
+    OK
+    > OFFER 701 south
+    OFFERED 702 south
+    OK
+    ACCEPTED 702 south
+    > RELEASE 702
+    LIVE 702 south handover
+    OK
+    LIVE 703 automation silence
+
+Lines end with LF or CR LF, and have at most 1,024 bytes. Each command gets one reply, `OK` or
+`ERR reason`, after any notices that it causes.
+
+| Command | From | What it does |
+|-|-|-|
+| `HELLO token` | anyone, as the first line | Signs in. The reply is `OK name`, after the status. |
+| `STATUS` | any source | Repeats the `LIVE` notice, and the notices of any unfinished handover. |
+| `HEARTBEAT turn` | the live source | Puts off the fallback. No other command does. Automation needn't send any. |
+| `TAKE turn` | a studio | Ends automation's turn and goes on air, unless a handover is under way. |
+| `SIGNOFF turn` | the live studio | Gives the air back to automation. |
+| `OFFER turn studio` | the live source | Offers the air to a studio that's connected. |
+| `ACCEPT offer` | that studio | Accepts the offer. The air doesn't change hands yet. |
+| `RELEASE offer` | the live source | Puts the studio that accepted on air. |
+| `CANCEL offer` | either side | Calls the handover off. |
+
+Everyone who is signed in gets these notices, in the same order:
+
+| Notice | Meaning |
+|-|-|
+| `LIVE turn source cause` | That source is on air. The cause is `start`, `takeover`, `handover`, `signoff` or `silence`. |
+| `OFFERED offer studio` | The live source has offered the air. |
+| `ACCEPTED offer studio` | The studio has accepted. |
+| `CANCELED offer reason` | The handover is off. The reason is `unanswered`, `unreleased`, `withdrawn`, `declined`, `disconnected` or `turn_ended`. |
+
+| `ERR` reason | Meaning |
+|-|-|
+| `bad_command` | The line isn't one of the commands. |
+| `stale` | The number isn't that of the current turn or offer. |
+| `not_yours` | The command has to come from another source. |
+| `not_a_studio` | Automation can't take over, sign off or be offered the air. |
+| `studio_live` | `TAKE` only works while automation is live. |
+| `already_live`, `not_connected` | The offer is to the sender, or to a studio that isn't signed in. |
+| `busy` | A handover is under way. |
+| `not_accepted`, `already_accepted` | The step is out of order. |
+
+The server sends `BYE reason` before it closes a connection. The reason is `hello_first`,
+`bad_token`, `try_later` (too many wrong tokens), `replaced`, `too_long`, `too_slow`, `idle`, `full`
+or `shutdown`.
+
+A studio should send a heartbeat every second from the `LIVE` notice that names it. A studio that's
+cut off can't be told that it lost the air, so it should go quiet by itself once the heartbeat
+timeout has passed since it sent the last heartbeat that got an `OK`.
+
+## What's proved
+These are about the decisions in src/air.stet, whose state has room for just one live source.
+- A studio goes on air only by taking over automation's current turn, or when the live source
+  releases an offer that it made and that studio accepted.
+- No other source's command, no disconnection and no lapsed offer takes a studio off the air.
+- Once the live studio has been silent for the timeout, applying the deadlines puts automation on
+  air and cancels any handover. No command is carried out before that has been done.
+- Only the live source's own heartbeat extends its turn. A heartbeat or a release that's in order and
+  on time always works.
+- A turn that has ended or an offer that was canceled never comes back, and any command about it is
+  refused. A refused command changes nothing.
+- Each switch produces exactly one `LIVE` notice, which names the new source, and a command or a
+  deadline that makes no switch produces none.
+
+It's also proved that a connection is signed in only under the name that the token check returned.
+
+## What's only tested
+Parsing and wording lines, carrying out a command as the source that sent it, delivering notices,
+the timer, when offers lapse, that the other commands work, reconnecting, and slow clients. That a
+message from before a restart is stale rests on the random start, which is one of 10^12 numbers.
+
+src/main.tests runs the whole server on a simulated network, src/model.tests compares it with a
+plain model on generated sessions, and test/ runs the built program under load.
+
+## The source
+- **air.stet** decides who is on air.
+- **station.stet** holds the air and each client's outbox.
+- **protocol.stet** parses and words the lines.
+- **talk.stet** handles one connection, and **timer.stet** applies the deadlines.
+- **main.stet** reads the settings and starts the listener.
