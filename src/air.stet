@@ -66,6 +66,7 @@ pub type Air {
       and handover.to != @live.source
   }
   // A turn that has ended, or whose offer was canceled, never comes back.
+  claim every method { @last_turn >= old @last_turn }
   claim every method {
     every turn: Turn {
       if (old self).is_over(turn) { @is_over(turn) }
