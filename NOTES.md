@@ -27,6 +27,6 @@
 - A source has one connection. Signing in again ends the earlier one.
 - A handover is canceled when the connection of the studio that was offered the air ends or is replaced.
 - A connection is closed after 60 seconds of silence, unless it has signed in.
-- A client is disconnected when 64 KB of output is waiting for it, or it has read nothing of a
-  blocked send for 60 seconds.
+- A client is disconnected when over 64 KB of output is waiting for it, or when it has blocked the
+  server's sends for 60 seconds by not reading.
 - Deadlines go by elapsed time, so changing the date doesn't move them.

@@ -78,7 +78,7 @@ Everyone who is signed in gets these notices, in the same order:
 | `busy` | A handover is under way. |
 | `not_accepted`, `already_accepted` | The step is out of order. |
 
-The server sends `BYE reason` before it closes a connection. The reason is `hello_first`,
+If it can, the server sends `BYE reason` before it closes a connection. The reason is `hello_first`,
 `bad_token`, `try_later` (too many wrong tokens), `replaced`, `too_long`, `too_slow`, `idle`, `full`
 or `shutdown`.
 
