@@ -23,6 +23,20 @@ data Options is cli.Cli {
 
 // The exit code is 2 for a bad option or setting, and 1 for any other failure.
 fn main() {
+  // Each timeout is the one that its option gives.
+  claim before Air.new(timeouts: used) {
+    any cli.read<Options> returned given {
+      used.heartbeat == given.heartbeat_timeout
+        and used.accept == given.accept_timeout
+        and used.release == given.release_timeout
+    }
+  }
+
+  // The first turn is drawn from at least 10^12 numbers.
+  claim before Air.new(first_turn: first) {
+    any Random.below(count) returned drawn { count >= 1_000_000_000_000 and drawn == first }
+  }
+
   options = cli.read<Options>("airtime")
   tokens = read_tokens()
   timeouts = Timeouts {

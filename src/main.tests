@@ -13,8 +13,8 @@ fn server_settings() -> List<Text> {
   ["--listen", "127.0.0.1:8090", "TOKENS={pairs.join(",")}"]
 }
 
-fn with_server(scenario: fn()) {
-  settings = server_settings()
+fn with_server(options: [Text] = [], scenario: fn()) {
+  settings = server_settings() + options
   scenarios.run(main, settings: settings.map(setting => setting[..]), scenario)
 }
 
@@ -41,8 +41,8 @@ fn expect_goodbye(connection: Str, text: Str, reason: Str) {
 data Script { first_turn: Int }
 
 // Starts the server with automation, north and south signed in.
-fn with_sources(scenario: fn(Script)) {
-  with_server(() => {
+fn with_sources(options: [Text] = [], scenario: fn(Script)) {
+  with_server(options: options, () => {
     script = Script { first_turn: turn_in(sign_in("automation")[0]) }
     for name in ["north", "south"] { _ = sign_in(name) }
     scenario(script)
@@ -172,6 +172,21 @@ test "a restart puts automation on air, and makes earlier messages stale" with s
     close("north")
     expect sign_in("north")[0].ends_with(" automation start")
     script.refused("north", "TAKE #0", "stale")
+  })
+}
+
+test "runs start at turns that are far apart" with scenarios {
+  with_server(() => {
+    var first_turns = List<Int>()
+    for run in 0..20 {
+      first_turns.push(turn_in(send("run {run}", "HELLO {token("north")}")[0]))
+      kill()
+      start([])
+    }
+
+    first_turns.sort()
+    expect first_turns[19] - first_turns[0] > 100_000_000_000
+    for run in 1..20 { expect first_turns[run] - first_turns[run - 1] > 1000 }
   })
 }
 
@@ -338,6 +353,30 @@ test "an offer that is accepted but never released leaves the live studio on air
     expect script.stay_live(2) == ["CANCELED #2 unreleased"]
     expect script.send("north", "RELEASE #2") == ["ERR stale"]
     expect script.send("north", "STATUS") == ["LIVE #1 north takeover", "OK"]
+  })
+}
+
+// Expects north to hear nothing for just under that long, and then the notice.
+fn Script.expect_after(self, time: Duration, notice: Str) {
+  wait(time - 400ms)
+  expect @receive("north") == []
+  wait(300ms)
+  expect @receive("north") == [notice]
+}
+
+test "each timeout is set by its own option" with scenarios {
+  options: List<Text> = ["--heartbeat-timeout=2s", "--accept-timeout=7s", "--release-timeout=11s"]
+  with_sources(options: options, script => {
+    script.run("automation", "OFFER #0 north")
+    expect script.receive("north") == ["OFFERED #1 north"]
+    script.expect_after(7s, "CANCELED #1 unanswered")
+
+    script.run("automation", "OFFER #0 north")
+    script.run("north", "ACCEPT #2")
+    script.expect_after(11s, "CANCELED #2 unreleased")
+
+    script.run("north", "TAKE #0")
+    script.expect_after(2s, "LIVE #4 automation silence")
   })
 }
 
