@@ -1,4 +1,5 @@
 // These tests run the real main on a simulated network and clock.
+import net
 import tasks
 import server/scenarios {
   checkpoint, close, kill, move_clock, send_sigterm, start, wait, write_bytes,
@@ -93,6 +94,69 @@ test "a client without a token is told nothing, and can do nothing" with scenari
     expect_goodbye("b", "HELLO \n", "bad_token")
     expect_goodbye("c", "STATUS\n", "hello_first")
     expect_goodbye("d", "x".repeat(2000), "too_long")
+  })
+}
+
+// The server only limits wrong tokens from a public address, and a scene's clients are local.
+type PublicNet {}
+
+PublicNet is Net {
+  fn peer_key(self, _socket: net.Conn) -> net.PeerKey? {
+    net.PeerKey { network: 1, subnet: 1, is_public: true }
+  }
+
+  forward listen,
+    listen_as,
+    accept,
+    connect,
+    connect_public,
+    read,
+    write,
+    write_pieces,
+    write_counted,
+    read_some,
+    peek,
+    write_some,
+    wait_for_any,
+    wait_for_close,
+    bytes_written,
+    unacked_bytes,
+    cancel_on_close,
+    shutdown,
+    cancel_holder,
+    close,
+    reset_on_close,
+    is_open,
+    keep_open,
+    attach_to_task
+}
+
+test "a stranger who keeps guessing is told to try later, and locks nobody out" with scenarios {
+  with Net = PublicNet {} {
+    with_server(() => {
+      replies = tasks.map_index(30, guess => send("guess {guess}", "HELLO {guess}"))
+      expect replies.all(reply => reply == ["BYE bad_token"])
+      expect_goodbye("again", "HELLO 30\nSTATUS\n", "try_later")
+      expect sign_in("north").last() == "OK north"
+      wait(2s)
+      expect_goodbye("later", "HELLO 31\n", "bad_token")
+    })
+  }
+}
+
+test "no token is logged or sent to anyone, even one that comes in the wrong place" with scenarios {
+  with_sources(script => {
+    since = checkpoint()
+    secret = token("east")
+    expect_goodbye("a", "{secret}\n", "hello_first")
+    expect_goodbye("b", "HELLO {secret}x\n", "bad_token")
+    expect script.send("north", "HELLO {secret}") == ["ERR bad_command"]
+    expect script.send("automation", "OFFER #0 {secret}") == ["ERR not_connected"]
+    expect script.shorten(sign_in("east")) == ["LIVE #0 automation start", "OK east"]
+    close("east")
+    expect script.receive("south") == []
+    expect since.places_reached("signed out: east") == [:log]
+    expect since.places_reached(secret) == []
   })
 }
 

@@ -28,6 +28,19 @@ pub fn handle_connection(edit connection: listener.Connection, tokens: config.To
     last auth_throttle.verify_token_text returned outcome and outcome == :valid(name)
   }
 
+  // A client whose token hasn't passed is only told why, in words that depend on nothing else.
+  claim before listener.Connection.send(bytes: bytes) {
+    if last auth_throttle.verify_token_text returned outcome {
+      match outcome {
+        :valid(_) => true
+        :invalid => bytes == "BYE bad_token\n"
+        :try_later => bytes == "BYE try_later\n"
+      }
+    } else {
+      bytes == "BYE hello_first\n"
+    }
+  }
+
   connection.mark_idle()
   line = connection.read_line(max_line_size)
   token = protocol.parse_hello(line) else return connection.send("BYE hello_first\n")
