@@ -76,9 +76,20 @@ pub type Air {
   claim every method {
     if @live.turn == old @live.turn { @live.source == old @live.source }
   }
+  claim every method { @timeouts == old @timeouts }
 
 spec fn Air.is_over(self, turn: Turn) -> Bool {
   turn <= @last_turn and turn != @live.turn and @handover?.turn != turn
+}
+
+// The deadlines as README.md gives them. The code has its own tests, so a slip there is caught.
+pub spec fn Air.is_heartbeat_late(self, now: MonotonicTime) -> Bool {
+  @live.source is :studio(_) and now - @live.heard_at >= @timeouts.heartbeat
+}
+
+pub spec fn Air.is_handover_late(self, now: MonotonicTime) -> Bool {
+  handover = @handover else return false
+  now - handover.since >= if handover.is_accepted { @timeouts.release } else { @timeouts.accept }
 }
 
 spec fn turn_of(command: Command) -> Turn {
@@ -96,6 +107,9 @@ spec fn reports_switch(notices: [Notice], before: Live, after: Live) -> Bool {
 }
 
 pub fn Air.new(timeouts: Timeouts, first_turn: Turn, now: MonotonicTime) -> Air {
+  claim result.live.source is :automation and result.live.turn == first_turn
+  claim result.handover is none and result.timeouts == timeouts
+
   live = Live { turn: first_turn, source: :automation, cause: :start, heard_at: now }
   Air { timeouts, live, last_turn: first_turn }
 }
@@ -118,24 +132,35 @@ pub fn Air.next_deadline(self) -> MonotonicTime? {
     if @is_overdue(now) { result is some(time) and time <= now }
   }
 
+  // Nor does it wake to find nothing to do, and spin. A deadline that's too far off for the clock
+  // is cut short at its very end, 18,000 years away.
+  claim every now: MonotonicTime {
+    if result is some(time) and time <= now < MonotonicTime.distant_future() { @is_overdue(now) }
+  }
+
   lapses_at = @handover.map(handover => handover.since + @time_allowed(handover))
   if @live.source is :automation { return lapses_at }
   silent_at = @live.heard_at + @timeouts.heartbeat
   min(silent_at, lapses_at else silent_at)
 }
 
-pub fn Air.is_overdue(self, now: MonotonicTime) -> Bool { @is_silent(now) or @has_lapsed(now) }
+pub fn Air.is_overdue(self, now: MonotonicTime) -> Bool {
+  claim result == (@is_heartbeat_late(now) or @is_handover_late(now))
+
+  @is_silent(now) or @has_lapsed(now)
+}
 
 // Applies the deadlines that have passed, and returns what everyone has to be told.
 pub fn Air.expire(edit self, now: MonotonicTime) -> List<Notice> {
   // Silence puts automation on air and cancels any handover. No other deadline changes who is live.
-  claim if old @live.source is :studio(_) and now - old @live.heard_at >= @timeouts.heartbeat {
-    @live.source is :automation and @handover is none
+  // Otherwise a handover lapses when its time is up, and not before.
+  claim if (old self).is_heartbeat_late(now) {
+    @live.source is :automation and @live.cause is :silence and @handover is none
   } else {
     @live == old @live
+      and @handover == if (old self).is_handover_late(now) { none } else { old @handover }
   }
 
-  claim @handover is none or @handover == old @handover
   claim not @is_overdue(now)
   claim reports_switch(result, old @live, @live)
 
@@ -189,6 +214,9 @@ pub fn Air.obey(edit self, sender: Source, command: Command, now: MonotonicTime)
   }
 
   claim if @live.turn != old @live.turn { @handover is none and @live.heard_at == now }
+
+  // An offer and an acceptance each get their whole timeout.
+  claim if @handover is some(handover) and @handover != old @handover { handover.since == now }
 
   // A heartbeat or a release that's in order always works.
   claim if sender == old @live.source and command == :heartbeat(old @live.turn) {
