@@ -92,6 +92,16 @@ pub spec fn Air.is_handover_late(self, now: MonotonicTime) -> Bool {
   now - handover.since >= if handover.is_accepted { @timeouts.release } else { @timeouts.accept }
 }
 
+spec fn Air.lapse_reason(self, now: MonotonicTime) -> CancelReason {
+  if @is_heartbeat_late(now) { return :turn_ended }
+  if @handover is some(handover) and handover.is_accepted { :unreleased } else { :unanswered }
+}
+
+spec fn Air.cancel_reason(self, sender: Source, command: Command) -> CancelReason {
+  if command is not :cancel(_) { return :turn_ended }
+  if sender == @live.source { :withdrawn } else { :declined }
+}
+
 spec fn turn_of(command: Command) -> Turn {
   match command {
     :heartbeat(turn) | :take_over(turn) | :sign_off(turn) | :offer(turn, _) => turn
@@ -106,6 +116,32 @@ spec fn reports_switch(notices: [Notice], before: Live, after: Live) -> Bool {
   switches.size == 1 and switches[0] == :live(after.turn, after.source, after.cause)
 }
 
+// All that there is to tell of one step, in order: a handover that ended without a switch, a
+// switch, and a handover that began or was accepted. `reason` is why the handover ended, if one
+// did.
+spec fn news(before: Air, after: Air, reason: CancelReason) -> [Notice] {
+  var notices: List<Notice> = []
+  if before.handover is some(handover) and after.is_over(handover.turn) {
+    notices.push(:canceled(handover.turn, reason))
+  }
+
+  if after.live.turn != before.live.turn {
+    notices.push(:live(after.live.turn, after.live.source, after.live.cause))
+  }
+
+  if after.handover is some(handover) and after.handover != before.handover {
+    notices.push(
+      if handover.is_accepted {
+        :accepted(handover.turn, handover.to)
+      } else {
+        :offered(handover.turn, handover.to)
+      }
+    )
+  }
+
+  notices
+}
+
 pub fn Air.new(timeouts: Timeouts, first_turn: Turn, now: MonotonicTime) -> Air {
   claim result.live.source is :automation and result.live.turn == first_turn
   claim result.handover is none and result.timeouts == timeouts
@@ -116,6 +152,14 @@ pub fn Air.new(timeouts: Timeouts, first_turn: Turn, now: MonotonicTime) -> Air 
 
 // The notices that bring a newcomer up to date.
 pub fn Air.status(self) -> List<Notice> {
+  // It names the live source, and then the steps that any handover has had, and nothing else.
+  claim result.first() == :live(@live.turn, @live.source, @live.cause)
+  claim match @handover {
+    none => result.size == 1
+    some(Handover { turn, to, is_accepted: false, .. }) => result[1..] == [:offered(turn, to)]
+    some(Handover { turn, to, .. }) => result[1..] == [:offered(turn, to), :accepted(turn, to)]
+  }
+
   var notices: List<Notice> = [:live(@live.turn, @live.source, @live.cause)]
   if @handover is some(handover) {
     notices.push(:offered(handover.turn, handover.to))
@@ -163,6 +207,7 @@ pub fn Air.expire(edit self, now: MonotonicTime) -> List<Notice> {
 
   claim not @is_overdue(now)
   claim reports_switch(result, old @live, @live)
+  claim result == news(old self, self, (old self).lapse_reason(now))
 
   if @is_silent(now) { return @cut_to(:automation, :silence, now) }
   if not @has_lapsed(now) { return [] }
@@ -176,6 +221,9 @@ pub fn Air.obey(edit self, sender: Source, command: Command, now: MonotonicTime)
   proved require not @is_overdue(now)
 
   claim if fails { self == old self } else { reports_switch(result, old @live, @live) }
+  claim if succeeds {
+    result == news(old self, self, (old self).cancel_reason(sender, command))
+  }
 
   // A message about a turn that is over is refused, and so is any from a studio that went silent.
   claim if (old self).is_over(turn_of(command)) { fails }
@@ -285,6 +333,7 @@ pub fn Air.obey(edit self, sender: Source, command: Command, now: MonotonicTime)
 pub fn Air.disconnect(edit self, source: Source) -> List<Notice> {
   claim @live == old @live and reports_switch(result, @live, @live)
   claim @handover == if (old @handover)?.to == source { none } else { old @handover }
+  claim result == news(old self, self, :disconnected)
 
   if @handover?.to == source { @cancel_handover(:disconnected) } else { [] }
 }
