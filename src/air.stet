@@ -102,6 +102,54 @@ spec fn Air.cancel_reason(self, sender: Source, command: Command) -> CancelReaso
   if sender == @live.source { :withdrawn } else { :declined }
 }
 
+// Whether a command is in order, by README.md's table.
+pub spec fn Air.allows(self, sender: Source, command: Command) -> Bool {
+  is_live = sender == @live.source
+  is_offered = @handover?.to == sender
+  is_accepted = @handover?.is_accepted == true
+  match command {
+    :heartbeat(turn) => turn == @live.turn and is_live
+    :take_over(turn) => turn == @live.turn
+      and sender is :studio(_)
+      and @live.source is :automation
+      and @handover is none
+    :sign_off(turn) => turn == @live.turn and is_live and sender is :studio(_)
+    :offer(turn, to) =>
+      turn == @live.turn and is_live and to is :studio(_) and to != sender and @handover is none
+    :accept(turn) => turn == @handover?.turn and is_offered and not is_accepted
+    :release(turn) => turn == @handover?.turn and is_live and is_accepted
+    :cancel(turn) => turn == @handover?.turn and (is_live or is_offered)
+  }
+}
+
+// Whether the air changed just as that command from that sender should change it.
+pub spec fn carries_out(
+  before: Air,
+  after: Air,
+  sender: Source,
+  command: Command,
+  now: MonotonicTime,
+) -> Bool {
+  match command {
+    :heartbeat(_) =>
+      after.live == Live { ..before.live, heard_at: now } and after.handover == before.handover
+    :take_over(_) => after.has_just_switched(sender, :takeover, now)
+    :sign_off(_) => after.has_just_switched(:automation, :signoff, now)
+    :offer(_, to) => after.live == before.live
+      and after.handover == Handover { turn: after.last_turn, to, is_accepted: false, since: now }
+    :accept(turn) => after.live == before.live
+      and after.handover == Handover { turn, to: sender, is_accepted: true, since: now }
+    :release(turn) => before.handover is some(handover)
+      and after.has_just_switched(handover.to, :handover, now)
+      and after.live.turn == turn
+    :cancel(_) => after.live == before.live and after.handover is none
+  }
+}
+
+spec fn Air.has_just_switched(self, source: Source, cause: Cause, now: MonotonicTime) -> Bool {
+  @live == Live { turn: @live.turn, source, cause, heard_at: now } and @handover is none
+}
+
 spec fn turn_of(command: Command) -> Turn {
   match command {
     :heartbeat(turn) | :take_over(turn) | :sign_off(turn) | :offer(turn, _) => turn
@@ -220,6 +268,10 @@ pub fn Air.obey(edit self, sender: Source, command: Command, now: MonotonicTime)
   // `expire` has to come first, or a late message could slip in ahead of the timer.
   proved require not @is_overdue(now)
 
+  // A command works if it's in order, and only then.
+  claim succeeds == (old self).allows(sender, command)
+  claim if succeeds { carries_out(old self, self, sender, command, now) }
+
   claim if fails { self == old self } else { reports_switch(result, old @live, @live) }
   claim if succeeds {
     result == news(old self, self, (old self).cancel_reason(sender, command))
@@ -262,21 +314,6 @@ pub fn Air.obey(edit self, sender: Source, command: Command, now: MonotonicTime)
   }
 
   claim if @live.turn != old @live.turn { @handover is none and @live.heard_at == now }
-
-  // An offer and an acceptance each get their whole timeout.
-  claim if @handover is some(handover) and @handover != old @handover { handover.since == now }
-
-  // A heartbeat or a release that's in order always works.
-  claim if sender == old @live.source and command == :heartbeat(old @live.turn) {
-    succeeds and @live.heard_at == now
-  }
-
-  claim if old @handover is some(handover)
-      and handover.is_accepted
-      and sender == old @live.source
-      and command == :release(handover.turn) {
-    succeeds and @live.source == handover.to
-  }
 
   match command {
     :heartbeat(turn) => {
