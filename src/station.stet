@@ -10,7 +10,8 @@ const output_added = tasks.Notify.new()
 pub const air_changed = tasks.Notify.new()
 
 // One sign-in. A source that signs in again gets a new id, which ends its earlier session.
-pub data Session { name: Text, id: Int }
+// Only this module can make one.
+pub type Session { pub readonly name: Text, id: Int }
 
 // What a session has yet to be sent. If `is_last` is set, its connection ends after that.
 pub data Outbox { text: Text = "", is_last: Bool = false }
@@ -24,8 +25,49 @@ pub type Station {
   clients: Table<Text, Client> = Table(),
   last_session_id: Int = 0,
 }
+  // A session that has ended, or was replaced, never comes back.
+  claim every method { @last_session_id >= old @last_session_id }
+  claim every method {
+    every name: Text {
+      if @session_id(name) is some(id) {
+        id == (old self).session_id(name) or id > old @last_session_id
+      }
+    }
+  }
+  claim every name: Text {
+    if @clients.get(name) is some(client) { client.session_id <= @last_session_id }
+  }
 
-pub fn Station.new(air: Air) -> Station { Station { air } }
+// This is none unless that source is signed in.
+spec fn Station.session_id(self, name: Str) -> Int? { @clients.get(name)?.session_id }
+
+spec fn Station.has_ended(self, session: Session) -> Bool {
+  @session_id(session.name) != session.id
+}
+
+spec fn keeps_sessions(before: Station, after: Station) -> Bool {
+  after.last_session_id == before.last_session_id
+    and every name: Text { after.session_id(name) == before.session_id(name) }
+}
+
+// Nobody but that source was signed in or out.
+spec fn keeps_others(before: Station, after: Station, name: Str) -> Bool {
+  every other: Text {
+    other == name or after.session_id(other) == before.session_id(other)
+  }
+}
+
+// The live source is still on air, and only a handover to that source was canceled.
+spec fn disconnects(before: Air, after: Air, name: Str) -> Bool {
+  is_to_source = before.handover?.to == protocol.source_named(name)
+  after.live == before.live and after.handover == if is_to_source { none } else { before.handover }
+}
+
+pub fn Station.new(air: Air) -> Station {
+  claim every name: Text { result.session_id(name) is none }
+
+  Station { air }
+}
 
 fn Station.visit_tables(edit self, edit visitor: Visitor) { @clients.visit(edit visitor) }
 
@@ -38,6 +80,14 @@ pub fn output_key(name: Str) -> tasks.Notify { output_added.derive_from_text(nam
 
 // The newest connection wins, so that a dead one can't lock a studio out.
 pub fn Station.sign_in(edit self, edit tx: Tx, name: Str) -> Session {
+  claim result.name == name and not @has_ended(result) and result.id > old @last_session_id
+  claim keeps_others(old self, self, name)
+  claim if (old self).session_id(name) is none {
+    @air == old @air
+  } else {
+    disconnects(old @air, @air, name)
+  }
+
   @remove_client(edit tx, name)
   @last_session_id += 1
   @clients.put(name, Client { session_id: @last_session_id })
@@ -48,12 +98,29 @@ pub fn Station.sign_in(edit self, edit tx: Tx, name: Str) -> Session {
 }
 
 pub fn Station.sign_out(edit self, edit tx: Tx, session: Session) {
+  claim if (old self).has_ended(session) {
+    identical(self, old self)
+  } else {
+    @session_id(session.name) is none
+      and keeps_others(old self, self, session.name)
+      and disconnects(old @air, @air, session.name)
+  }
+
   if @is_current(session) { @remove_client(edit tx, session.name) }
 }
 
 fn Station.remove_client(edit self, edit tx: Tx, name: Str) {
+  claim @session_id(name) is none and keeps_others(old self, self, name)
+  claim @last_session_id == old @last_session_id
+  claim if (old self).session_id(name) is none {
+    @air == old @air
+  } else {
+    disconnects(old @air, @air, name)
+  }
+
   if not @clients.has(name) { return }
   @clients.remove(name)
+  prove keeps_others(old self, self, name)
   tx.log_after_commit("signed out: {name}")
   notices = @air.disconnect(protocol.source_named(name))
   @announce(edit tx, notices)
@@ -67,6 +134,8 @@ pub fn Station.answer(
   request: Request?,
   now: MonotonicTime,
 ) {
+  claim if (old self).has_ended(session) { identical(self, old self) }
+
   if not @is_current(session) { return }
   @expire(edit tx, now)
   match request else return @tell(edit tx, session.name, "ERR bad_command") {
@@ -99,6 +168,8 @@ pub fn Station.has_output(self, session: Session) -> Bool {
 }
 
 pub fn Station.take_outbox(edit self, session: Session) -> Outbox {
+  claim if (old self).has_ended(session) { identical(self, old self) and result.is_last }
+
   if not @is_current(session) { return Outbox { text: "BYE replaced\n", is_last: true } }
   replace(edit @clients.at_to_edit(session.name).outbox, Outbox {})
 }
@@ -108,6 +179,8 @@ fn Station.is_current(self, session: Session) -> Bool {
 }
 
 fn Station.announce(edit self, edit tx: Tx, notices: [Notice]) {
+  claim keeps_sessions(old self, self) and @air == old @air
+
   for notice in notices {
     line = protocol.notice_line(notice)
     tx.log_after_commit("announced {line}")
@@ -116,10 +189,14 @@ fn Station.announce(edit self, edit tx: Tx, notices: [Notice]) {
 }
 
 fn Station.tell_status(edit self, edit tx: Tx, name: Str) {
+  claim keeps_sessions(old self, self) and @air == old @air
+
   for notice in @air.status() { @tell(edit tx, name, protocol.notice_line(notice)) }
 }
 
 fn Station.tell(edit self, edit tx: Tx, name: Str, line: Str) {
+  claim keeps_sessions(old self, self) and @air == old @air
+
   edit outbox = @clients.at_to_edit(name).outbox
   if outbox.is_last { return }
   outbox.text.add("{line}\n")
