@@ -78,7 +78,7 @@ pub type Air {
   }
   claim every method { @timeouts == old @timeouts }
 
-spec fn Air.is_over(self, turn: Turn) -> Bool {
+pub spec fn Air.is_over(self, turn: Turn) -> Bool {
   turn <= @last_turn and turn != @live.turn and @handover?.turn != turn
 }
 

@@ -14,6 +14,12 @@ import ./station { Shared }
 import ./talk
 import ./timer
 
+// A source only acts through a connection that has signed in, so talk.stet's claims cover it all.
+claim never uses station.Station.sign_in except [talk.handle_connection]
+claim never uses station.Station.answer except [talk.serve_session]
+claim never uses talk.serve_session except [talk.handle_connection]
+claim never uses Air.obey except [station.Station.answer]
+
 data Options is cli.Cli {
   listen: net.Address,              // where studios and automation connect
   heartbeat_timeout: Timeout = 5s,  // how long the live studio may go without a heartbeat

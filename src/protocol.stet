@@ -16,6 +16,10 @@ pub fn is_name(text: Str) -> Bool {
 pub fn parse_hello(line: [u8]) -> Str? { (try line.utf8()).strip_prefix("HELLO ") }
 
 pub fn source_named(name: Str) -> Source {
+  // No two names mean the same source.
+  claim name_of(result) == name
+  claim (result is :automation) == (name == "automation")
+
   if name == "automation" { :automation } else { :studio(name) }
 }
 

@@ -2,7 +2,7 @@
 // sent. A change to the air and its notices are made in one step, so everyone hears the same story.
 import shared_state { SharedState, Table, Tx, Visitor }
 import tasks
-import ./air { Air, Command, Notice, Refusal }
+import ./air { Air, Command, Notice, Refusal, Source, Turn }
 import ./protocol { Request }
 
 pub const max_outbox_size = 64 << 10  // A client that falls further behind is disconnected.
@@ -37,6 +37,13 @@ pub type Station {
   claim every name: Text {
     if @clients.get(name) is some(client) { client.session_id <= @last_session_id }
   }
+  // Only a command or a deadline changes who is live.
+  claim every pub method except [answer, expire] { @air.live == old @air.live }
+  claim every method {
+    every turn: Turn {
+      if (old @air).is_over(turn) { @air.is_over(turn) }
+    }
+  }
 
 // This is none unless that source is signed in.
 spec fn Station.session_id(self, name: Str) -> Int? { @clients.get(name)?.session_id }
@@ -48,6 +55,12 @@ spec fn Station.has_ended(self, session: Session) -> Bool {
 spec fn keeps_sessions(before: Station, after: Station) -> Bool {
   after.last_session_id == before.last_session_id
     and every name: Text { after.session_id(name) == before.session_id(name) }
+}
+
+// Whether a command is in order. An offer also needs its studio to be signed in.
+spec fn Station.allows(self, sender: Source, command: Command) -> Bool {
+  if command is :offer(_, :studio(to)) and @session_id(to) is none { return false }
+  @air.allows(sender, command)
 }
 
 // Nobody but that source was signed in or out.
@@ -135,6 +148,38 @@ pub fn Station.answer(
   now: MonotonicTime,
 ) {
   claim if (old self).has_ended(session) { identical(self, old self) }
+  claim keeps_sessions(old self, self)
+
+  // The air is only given the command that was sent, as the source that sent it.
+  spec sender = protocol.source_named(session.name)
+  claim before Air.obey(sender: source, command: command, now: time) {
+    source == sender and request == :command(command) and time == now
+  }
+
+  // It's carried out if it's in order, and otherwise nothing changes.
+  claim if not (old self).has_ended(session) and not (old @air).is_overdue(now) {
+    if request is some(:command(command)) and (old self).allows(sender, command) {
+      air.carries_out(old @air, @air, sender, command, now)
+    } else {
+      @air == old @air
+    }
+  }
+
+  // Whatever one source sends, it can't take the air from another that keeps up its heartbeats.
+  claim if old @air.live.source is :studio(name)
+      and name != session.name
+      and not (old @air).is_heartbeat_late(now) {
+    @air.live == old @air.live
+  }
+
+  // A message that comes too late can't save a turn or a handover, even if the timer hasn't run.
+  claim if not (old self).has_ended(session) {
+    if (old @air).is_heartbeat_late(now) { @air.is_over(old @air.live.turn) }
+  }
+
+  claim if not (old self).has_ended(session) and old @air.handover is some(handover) {
+    if (old @air).is_overdue(now) { @air.is_over(handover.turn) }
+  }
 
   if not @is_current(session) { return }
   @expire(edit tx, now)
@@ -159,6 +204,13 @@ fn Station.obey(edit self, edit tx: Tx, name: Str, command: Command, now: Monoto
 }
 
 pub fn Station.expire(edit self, edit tx: Tx, now: MonotonicTime) {
+  claim keeps_sessions(old self, self) and not @air.is_overdue(now)
+  claim if (old @air).is_heartbeat_late(now) {
+    @air.live.source is :automation and @air.handover is none
+  } else {
+    @air.live == old @air.live
+  }
+
   notices = @air.expire(now)
   @announce(edit tx, notices)
 }

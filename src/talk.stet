@@ -28,6 +28,10 @@ pub fn handle_connection(edit connection: listener.Connection, tokens: config.To
     last auth_throttle.verify_token_text returned outcome and outcome == :valid(name)
   }
 
+  claim before serve_session(session: session) {
+    last station.Station.sign_in returned given and session == given
+  }
+
   // A client whose token hasn't passed is only told why, in words that depend on nothing else.
   claim before listener.Connection.send(bytes: bytes) {
     if last auth_throttle.verify_token_text returned outcome {
@@ -56,6 +60,15 @@ pub fn handle_connection(edit connection: listener.Connection, tokens: config.To
 }
 
 fn serve_session(edit connection: listener.Connection, session: Session) {
+  // Each line is answered as this session's, at the time when the station gets it.
+  claim before station.Station.answer(session: sender, request: request, now: now) {
+    sender == session
+      and last listener.Connection.read_line_or returned some(line)
+      and request == protocol.parse_request(line)
+      and last Clock.monotonic returned time
+      and now == time
+  }
+
   // A source that's off air may only listen. TCP keepalive drops a dead one.
   connection.idle_timeout = forever
   loop {
