@@ -58,6 +58,7 @@ pub type Air {
   pub readonly live: Live,
   pub readonly handover: Handover? = none,
   last_turn: Turn,
+  pub readonly history: ProofOnly<List<Notice>> = proof_only([]),  // Every notice so far.
 }
   claim @live.turn <= @last_turn
   claim if @handover is some(handover) {
@@ -77,6 +78,10 @@ pub type Air {
     if @live.turn == old @live.turn { @live.source == old @live.source }
   }
   claim every method { @timeouts == old @timeouts }
+  // Every change goes into the history, which the station has to pass on to everyone.
+  claim every pub method {
+    any reason: CancelReason { @history == old @history + news(old self, self, reason) }
+  }
 
 pub spec fn Air.is_over(self, turn: Turn) -> Bool {
   turn <= @last_turn and turn != @live.turn and @handover?.turn != turn
@@ -254,8 +259,10 @@ pub fn Air.expire(edit self, now: MonotonicTime) -> List<Notice> {
   }
 
   claim not @is_overdue(now)
+  claim if not (old self).is_overdue(now) { self == old self }
   claim reports_switch(result, old @live, @live)
   claim result == news(old self, self, (old self).lapse_reason(now))
+  claim @history == old @history + result
 
   if @is_silent(now) { return @cut_to(:automation, :silence, now) }
   if not @has_lapsed(now) { return [] }
@@ -275,6 +282,7 @@ pub fn Air.obey(edit self, sender: Source, command: Command, now: MonotonicTime)
   claim if fails { self == old self } else { reports_switch(result, old @live, @live) }
   claim if succeeds {
     result == news(old self, self, (old self).cancel_reason(sender, command))
+      and @history == old @history + result
   }
 
   // A message about a turn that is over is refused, and so is any from a studio that went silent.
@@ -340,14 +348,14 @@ pub fn Air.obey(edit self, sender: Source, command: Command, now: MonotonicTime)
       if @handover is not none { fail Refusal.busy }
       @last_turn += 1
       @handover = Handover { turn: @last_turn, to, is_accepted: false, since: now }
-      [:offered(@last_turn, to)]
+      @report(:offered(@last_turn, to))
     }
     :accept(turn) => {
       handover = @handover_for(turn)
       if sender != handover.to { fail Refusal.not_yours }
       if handover.is_accepted { fail Refusal.already_accepted }
       @handover = Handover { ..handover, is_accepted: true, since: now }
-      [:accepted(turn, sender)]
+      @report(:accepted(turn, sender))
     }
     :release(turn) => {
       handover = @handover_for(turn)
@@ -355,7 +363,7 @@ pub fn Air.obey(edit self, sender: Source, command: Command, now: MonotonicTime)
       if not handover.is_accepted { fail Refusal.not_accepted }
       @handover = none
       @live = Live { turn, source: handover.to, cause: :handover, heard_at: now }
-      [:live(turn, handover.to, :handover)]
+      @report(:live(turn, handover.to, :handover))
     }
     :cancel(turn) => {
       handover = @handover_for(turn)
@@ -371,6 +379,7 @@ pub fn Air.disconnect(edit self, source: Source) -> List<Notice> {
   claim @live == old @live and reports_switch(result, @live, @live)
   claim @handover == if (old @handover)?.to == source { none } else { old @handover }
   claim result == news(old self, self, :disconnected)
+  claim @history == old @history + result
 
   if @handover?.to == source { @cancel_handover(:disconnected) } else { [] }
 }
@@ -402,11 +411,16 @@ fn Air.cut_to(edit self, source: Source, cause: Cause, now: MonotonicTime) -> Li
   var notices = @cancel_handover(:turn_ended)
   @last_turn += 1
   @live = Live { turn: @last_turn, source, cause, heard_at: now }
-  notices.push(:live(@last_turn, source, cause))
+  notices.append(@report(:live(@last_turn, source, cause)))
   notices
 }
 
 fn Air.cancel_handover(edit self, reason: CancelReason) -> List<Notice> {
   handover = @handover.take() else return []
-  [:canceled(handover.turn, reason)]
+  @report(:canceled(handover.turn, reason))
+}
+
+fn Air.report(edit self, notice: Notice) -> List<Notice> {
+  @history = proof_only(@history + [notice])
+  [notice]
 }

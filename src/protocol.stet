@@ -46,7 +46,27 @@ pub fn parse_request(line: [u8]) -> Request? {
 
 fn parse_turn(word: Str) -> Turn? { Int.of(try word.to_u64()) }
 
+// The notices as README.md words them, a line each.
+pub spec fn wording(notices: [Notice]) -> [u8] {
+  notices.flat_map(notice => words_of(notice) + "\n")
+}
+
+pub spec fn words_of(notice: Notice) -> [u8] {
+  opaque
+  match notice {
+    :live(turn, :automation, cause) => "LIVE {turn} automation {cause.name}"
+    :live(turn, :studio(name), cause) => "LIVE {turn} {name} {cause.name}"
+    :offered(turn, :automation) => "OFFERED {turn} automation"
+    :offered(turn, :studio(name)) => "OFFERED {turn} {name}"
+    :accepted(turn, :automation) => "ACCEPTED {turn} automation"
+    :accepted(turn, :studio(name)) => "ACCEPTED {turn} {name}"
+    :canceled(turn, reason) => "CANCELED {turn} {reason.name}"
+  }
+}
+
 pub fn notice_line(notice: Notice) -> Text {
+  claim result == words_of(notice)
+
   match notice {
     :live(turn, source, cause) => "LIVE {turn} {name_of(source)} {cause.name}"
     :offered(turn, to) => "OFFERED {turn} {name_of(to)}"

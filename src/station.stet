@@ -37,6 +37,12 @@ pub type Station {
   claim every name: Text {
     if @clients.get(name) is some(client) { client.session_id <= @last_session_id }
   }
+  // Everyone who stays signed in is sent all the news, in order, and nothing else. The methods that
+  // are left out say the same, with what they do for the one source.
+  claim every pub method except [sign_in, answer, take_outbox] {
+    every name: Text { is_sent(old self, self, name, news(old self, self)) }
+  }
+  claim every method { (old @air.history).is_prefix_of(@air.history) }
   // Only a command or a deadline changes who is live.
   claim every pub method except [answer, expire] { @air.live == old @air.live }
   claim every method {
@@ -61,6 +67,40 @@ spec fn keeps_sessions(before: Station, after: Station) -> Bool {
 spec fn Station.allows(self, sender: Source, command: Command) -> Bool {
   if command is :offer(_, :studio(to)) and @session_id(to) is none { return false }
   @air.allows(sender, command)
+}
+
+// Whether just this text was added to a source's outbox. It only goes missing if the client is more
+// than 64 KB behind, and then its connection ends.
+spec fn is_sent(before: Station, after: Station, name: Str, text: [u8]) -> Bool {
+  was = before.clients.get(name) else return true
+  now = after.clients.get(name) else return true
+  is_added(was.outbox, now.outbox, text)
+}
+
+spec fn is_added(before: Outbox, after: Outbox, text: [u8]) -> Bool {
+  if before.is_last or text.is_empty() { return after == before }
+  if before.text.size + text.size > 65_536 {
+    return after.is_last and after.text == "BYE too_slow\n"
+  }
+
+  not after.is_last and after.text == before.text + text
+}
+
+// The lines for all that has happened to the air between the two.
+spec fn news(before: Station, after: Station) -> [u8] {
+  protocol.wording(after.air.history[min(before.air.history.size, after.air.history.size)..])
+}
+
+// Everyone is sent the same news, and after it that one source is sent the reply.
+spec fn sends_news(before: Station, after: Station, name: Str, reply: [u8]) -> Bool {
+  is_sent(before, after, name, news(before, after) + reply) and every other: Text {
+    other == name or is_sent(before, after, other, news(before, after))
+  }
+}
+
+spec fn sends_only(before: Station, after: Station, name: Str, text: [u8]) -> Bool {
+  is_sent(before, after, name, text)
+    and every other: Text { other == name or is_sent(before, after, other, []) }
 }
 
 // Nobody but that source was signed in or out.
@@ -101,6 +141,14 @@ pub fn Station.sign_in(edit self, edit tx: Tx, name: Str) -> Session {
     disconnects(old @air, @air, name)
   }
 
+  // The newcomer is sent the status as it is now, so it has missed nothing.
+  claim every other: Text {
+    other == name or is_sent(old self, self, other, news(old self, self))
+  }
+
+  claim @clients.get(name) is some(client)
+    and is_added(Outbox {}, client.outbox, protocol.wording(@air.status()) + "OK {name}\n")
+
   @remove_client(edit tx, name)
   @last_session_id += 1
   @clients.put(name, Client { session_id: @last_session_id })
@@ -125,6 +173,7 @@ pub fn Station.sign_out(edit self, edit tx: Tx, session: Session) {
 fn Station.remove_client(edit self, edit tx: Tx, name: Str) {
   claim @session_id(name) is none and keeps_others(old self, self, name)
   claim @last_session_id == old @last_session_id
+  claim every other: Text { is_sent(old self, self, other, news(old self, self)) }
   claim if (old self).session_id(name) is none {
     @air == old @air
   } else {
@@ -181,6 +230,22 @@ pub fn Station.answer(
     if (old @air).is_overdue(now) { @air.is_over(handover.turn) }
   }
 
+  // Everyone is sent the news, and then the sender one reply, which is OK only if it was obeyed.
+  claim if not (old self).has_ended(session) {
+    match request {
+      none => sends_news(old self, self, session.name, "ERR bad_command\n")
+      some(:status) =>
+        sends_news(old self, self, session.name, protocol.wording(@air.status()) + "OK\n")
+      some(:command(_)) => if Air.obey returned _ {
+        sends_news(old self, self, session.name, "OK\n")
+      } else {
+        any refusal: Refusal {
+          sends_news(old self, self, session.name, "ERR {refusal.name}\n")
+        }
+      }
+    }
+  }
+
   if not @is_current(session) { return }
   @expire(edit tx, now)
   match request else return @tell(edit tx, session.name, "ERR bad_command") {
@@ -196,6 +261,15 @@ pub fn Station.answer(
 fn Station.obey(edit self, edit tx: Tx, name: Str, command: Command, now: MonotonicTime)
     fails Refusal {
   proved require not @air.is_overdue(now)
+  claim succeeds == (old self).allows(protocol.source_named(name), command)
+  claim if fails {
+    identical(self, old self)
+  } else {
+    air.carries_out(old @air, @air, protocol.source_named(name), command, now)
+  }
+
+  claim keeps_sessions(old self, self)
+  claim every other: Text { is_sent(old self, self, other, news(old self, self)) }
 
   if command is :offer(_, :studio(to)) and not @clients.has(to) { fail Refusal.not_connected }
   notices = @air.obey(protocol.source_named(name), command, now)
@@ -205,6 +279,7 @@ fn Station.obey(edit self, edit tx: Tx, name: Str, command: Command, now: Monoto
 
 pub fn Station.expire(edit self, edit tx: Tx, now: MonotonicTime) {
   claim keeps_sessions(old self, self) and not @air.is_overdue(now)
+  claim if not (old @air).is_overdue(now) { @air == old @air }
   claim if (old @air).is_heartbeat_late(now) {
     @air.live.source is :automation and @air.handover is none
   } else {
@@ -216,11 +291,21 @@ pub fn Station.expire(edit self, edit tx: Tx, now: MonotonicTime) {
 }
 
 pub fn Station.has_output(self, session: Session) -> Bool {
+  claim result == (@has_ended(session) or @clients.get(session.name)?.outbox.text != "")
+
   not @is_current(session) or @clients.at(session.name).outbox.text != ""
 }
 
 pub fn Station.take_outbox(edit self, session: Session) -> Outbox {
   claim if (old self).has_ended(session) { identical(self, old self) and result.is_last }
+  claim keeps_sessions(old self, self) and @air == old @air
+  claim every other: Text { other == session.name or is_sent(old self, self, other, []) }
+
+  // All that was waiting is handed over, just once.
+  claim if not (old self).has_ended(session) {
+    result == (old @clients).get(session.name)?.outbox
+      and @clients.get(session.name)?.outbox == Outbox {}
+  }
 
   if not @is_current(session) { return Outbox { text: "BYE replaced\n", is_last: true } }
   replace(edit @clients.at_to_edit(session.name).outbox, Outbox {})
@@ -232,22 +317,58 @@ fn Station.is_current(self, session: Session) -> Bool {
 
 fn Station.announce(edit self, edit tx: Tx, notices: [Notice]) {
   claim keeps_sessions(old self, self) and @air == old @air
+  claim every name: Text { is_sent(old self, self, name, protocol.wording(notices)) }
 
-  for notice in notices {
+  for done, notice in notices {
+    invariant keeps_sessions(old self, self) and @air == old @air
+    invariant every name: Text {
+      is_sent(old self, self, name, protocol.wording(notices[..done]))
+    }
+
     line = protocol.notice_line(notice)
     tx.log_after_commit("announced {line}")
-    for name in @clients.keys() { @tell(edit tx, name, line) }
+    @tell_everyone(edit tx, line)
   }
+}
+
+fn Station.tell_everyone(edit self, edit tx: Tx, line: Str) {
+  claim keeps_sessions(old self, self) and @air == old @air
+  claim every name: Text { is_sent(old self, self, name, line + "\n") }
+
+  // A Table doesn't promise to list each key just once, and a Set does.
+  names = Set.of(@signed_in_names())
+  for name in names {
+    invariant keeps_sessions(old self, self) and @air == old @air
+    invariant every other: Text {
+      is_sent(old self, self, other, if _rest.has(other) { [] } else { line + "\n" })
+    }
+
+    @tell(edit tx, name, line)
+  }
+}
+
+fn Station.signed_in_names(self) -> List<Text> {
+  claim every name: Text { result.has(name) == @clients.has(name) }
+
+  @clients.keys()
 }
 
 fn Station.tell_status(edit self, edit tx: Tx, name: Str) {
   claim keeps_sessions(old self, self) and @air == old @air
+  claim sends_only(old self, self, name, protocol.wording(@air.status()))
 
-  for notice in @air.status() { @tell(edit tx, name, protocol.notice_line(notice)) }
+  notices = @air.status()
+  for done, notice in notices {
+    invariant keeps_sessions(old self, self) and @air == old @air
+    invariant sends_only(old self, self, name, protocol.wording(notices[..done]))
+
+    @tell(edit tx, name, protocol.notice_line(notice))
+  }
 }
 
 fn Station.tell(edit self, edit tx: Tx, name: Str, line: Str) {
   claim keeps_sessions(old self, self) and @air == old @air
+  claim sends_only(old self, self, name, line + "\n")
 
   edit outbox = @clients.at_to_edit(name).outbox
   if outbox.is_last { return }
