@@ -17,6 +17,8 @@ import ./timer
 // A source only acts through a connection that has signed in, so talk.stet's claims cover it all.
 claim never uses station.Station.sign_in except [talk.handle_connection]
 claim never uses station.Station.answer except [talk.serve_session]
+claim never uses station.Station.take_outbox except [talk.take_outbox]
+claim never uses talk.take_outbox except [talk.serve_session]
 claim never uses talk.serve_session except [talk.handle_connection]
 claim never uses Air.obey except [station.Station.answer]
 

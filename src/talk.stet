@@ -6,7 +6,7 @@ import server/auth_throttle
 import server/config
 import server/listener
 import ./protocol { max_line_size }
-import ./station { Session, Shared }
+import ./station { Outbox, Session, Shared }
 
 pub const options: listener.Options = listener.Options {
   files_per_connection: 0,
@@ -69,10 +69,27 @@ fn serve_session(edit connection: listener.Connection, session: Session) {
       and now == time
   }
 
+  // The client is sent each outbox that's taken for it, once and in order, and none after the last.
+  claim before take_outbox(taken_for) {
+    taken_for == session
+      and listener.Connection.send.calls.size == take_outbox.calls.size
+      and every take_outbox returned outbox { not outbox.is_last }
+  }
+
+  claim before listener.Connection.send(bytes: bytes) {
+    listener.Connection.send.calls.size + 1 == take_outbox.calls.size
+      and last take_outbox returned outbox
+      and bytes == outbox.text
+  }
+
+  claim if succeeds {
+    listener.Connection.send.calls.size == take_outbox.calls.size
+  }
+
   // A source that's off air may only listen. TCP keepalive drops a dead one.
   connection.idle_timeout = forever
   loop {
-    outbox = shared_state.change(Shared, (state, _) => state.take_outbox(session))
+    outbox = take_outbox(session)
     connection.send(outbox.text)
     if outbox.is_last { return }
 
@@ -89,6 +106,14 @@ fn serve_session(edit connection: listener.Connection, session: Session) {
       (state, tx) => state.answer(edit tx, session, request, Clock.monotonic()),
     )
   }
+}
+
+fn take_outbox(session: Session) -> Outbox {
+  claim last station.Station.take_outbox(session: taken_for) returned outbox
+    and taken_for == session
+    and result == outbox
+
+  shared_state.change(Shared, (state, _) => state.take_outbox(session))
 }
 
 // The listener calls this whenever a connection ends, unless handle_connection returned normally.

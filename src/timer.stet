@@ -5,6 +5,10 @@ import ./station { Shared }
 
 // Runs until it's canceled.
 pub fn run() {
+  claim before station.Station.expire(now: now) {
+    last Clock.monotonic returned time and now == time
+  }
+
   while not tasks.is_canceled() {
     shared_state.change(Shared, (state, tx) => state.expire(edit tx, Clock.monotonic()))
     deadline = next_deadline()
