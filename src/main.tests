@@ -179,6 +179,16 @@ test "only a client that has signed in may stay silent" with scenarios {
   })
 }
 
+test "a client that hasn't signed in is given 60 seconds" with scenarios {
+  with_server(() => {
+    expect receive("stranger") == []
+    wait(59s)
+    expect receive("stranger") == []
+    wait(1s)
+    expect receive("stranger") == ["BYE idle"]
+  })
+}
+
 test "a shutdown says goodbye, and doesn't wait for clients" with scenarios {
   with_server(() => {
     _ = sign_in("north")
@@ -337,6 +347,34 @@ test "half a line holds up neither the fallback nor the news of it" with scenari
     wait(5s)
     expect script.receive("north") == ["LIVE #2 automation silence"]
     script.refused("north", "EAT #1", "stale")
+  })
+}
+
+test "a client that stops reading delays no fallback, and is dropped after 60 seconds"
+    with scenarios {
+  with_sources(script => {
+    // These notices are more than the network holds for south, but don't fill its outbox too.
+    first = script.first_turn
+    for batch in 0..2400 by 200 {
+      var commands = ""
+      for turn in first + batch..first + batch + 200 by 2 {
+        commands.add("TAKE {turn}\nSIGNOFF {turn + 1}\n")
+      }
+
+      expect send_text("north", commands).count(line => line == "OK") == 200
+      expect receive("automation").size == 200
+    }
+
+    turn = first + 2400
+    expect send("north", "TAKE {turn}").last() == "OK"
+    wait(5s)
+    expect receive("north") == ["LIVE {turn + 2} automation silence"]
+
+    since = checkpoint()
+    wait(50s)
+    expect not since.was_logged("signed out: south")
+    wait(6s)
+    expect send("automation", "OFFER {turn + 2} south").last() == "ERR not_connected"
   })
 }
 

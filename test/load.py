@@ -1,13 +1,18 @@
 #!/usr/bin/env python3
 """Tries the built server on real sockets: many clients, a flood, and clients that misbehave."""
 import os
+import resource
+import select
 import socket
 import subprocess
+import threading
 import time
 from concurrent.futures import ThreadPoolExecutor
+from contextlib import contextmanager, suppress
 
 PORT = int(os.environ["PORT"])
 HEARTBEAT_SECONDS = 2
+FEW_FILES = 200  # With this limit, a few hundred connections fill the server.
 LISTENERS = [f"{index:064}" for index in range(200)]  # These are the longest names allowed.
 
 
@@ -86,23 +91,87 @@ def a_client_that_stops_reading_holds_nobody_up(north):
     assert turns == list(range(stalled.turn + 1, stalled.turn + 1 + len(turns)))
 
 
-def main():
+def a_client_that_never_stops_sending_holds_nobody_up():
+    babbler, north = Client("south"), Client("north")
+    is_over = threading.Event()
+
+    def babble():
+        while not is_over.is_set():
+            babbler.socket.sendall(b"STATUS\n" * 1000)
+        babbler.socket.shutdown(socket.SHUT_WR)
+
+    def discard_replies():
+        while babbler.socket.recv(1 << 20):
+            pass
+
+    with ThreadPoolExecutor() as pool:
+        jobs = [pool.submit(babble), pool.submit(discard_replies)]
+        try:
+            north.send(f"TAKE {north.turn}")
+            assert [north.read(), north.read()] == [f"LIVE {north.turn + 1} north takeover", "OK"]
+            for _ in range(3 * HEARTBEAT_SECONDS):  # These outlast the timeout.
+                time.sleep(0.5)
+                last_heartbeat = time.monotonic()
+                north.send(f"HEARTBEAT {north.turn + 1}")
+                assert north.read() == "OK"
+
+            assert north.read() == f"LIVE {north.turn + 2} automation silence"
+            elapsed = time.monotonic() - last_heartbeat
+            assert HEARTBEAT_SECONDS <= elapsed < HEARTBEAT_SECONDS + 2, elapsed
+        finally:
+            is_over.set()
+        for job in jobs:
+            job.result()
+
+
+def strangers_who_fill_the_server_lock_nobody_out():
+    automation = Client("automation")
+    strangers = []
+    for _ in range(2 * FEW_FILES):
+        strangers.append(socket.create_connection(("127.0.0.1", PORT), timeout=30))
+        strangers[-1].sendall(b"HEL")
+
+    flood(Client("north"), 2, [automation])
+    turned_away, _, _ = select.select(strangers, [], [], 30)
+    goodbyes = set()
+    for stranger in turned_away:
+        with suppress(ConnectionResetError):  # In a rush, the listener resets some without a word.
+            goodbyes.add(stranger.recv(100))
+    assert goodbyes == {b"BYE full\n"}, goodbyes
+
+
+@contextmanager
+def running_server(max_files=None):
+    def limit_files():
+        if max_files:
+            resource.setrlimit(resource.RLIMIT_NOFILE, (max_files, max_files))
+
     tokens = ",".join(f"{name}:{token(name)}" for name in ["automation", "north", "south", *LISTENERS])
-    with open("server.log", "w") as log:
+    with open("server.log", "a") as log:
         server = subprocess.Popen(
             [os.environ["PROGRAM"], "--listen", f"127.0.0.1:{PORT}",
              "--heartbeat-timeout", f"{HEARTBEAT_SECONDS}s"],
-            env={**os.environ, "TOKENS": tokens}, stdout=subprocess.PIPE, stderr=log)
+            env={**os.environ, "TOKENS": tokens}, stdout=subprocess.PIPE, stderr=log,
+            preexec_fn=limit_files)
     try:
         assert server.stdout.readline().startswith(b"listening on ")
-        north = Client("north")
-        many_clients_hear_every_switch(north)
-        the_longest_line_is_read_and_a_longer_one_is_not()
-        a_client_that_stops_reading_holds_nobody_up(north)
+        yield
         server.terminate()
         assert server.wait(10) == 0
     finally:
         server.kill()
+
+
+def main():
+    with running_server():
+        north = Client("north")
+        many_clients_hear_every_switch(north)
+        the_longest_line_is_read_and_a_longer_one_is_not()
+        a_client_that_stops_reading_holds_nobody_up(north)
+        a_client_that_never_stops_sending_holds_nobody_up()
+
+    with running_server(max_files=FEW_FILES):
+        strangers_who_fill_the_server_lock_nobody_out()
 
 
 main()
