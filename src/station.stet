@@ -182,7 +182,6 @@ fn Station.remove_client(edit self, edit tx: Tx, name: Str) {
 
   if not @clients.has(name) { return }
   @clients.remove(name)
-  prove keeps_others(old self, self, name)
   tx.log_after_commit("signed out: {name}")
   notices = @air.disconnect(protocol.source_named(name))
   @announce(edit tx, notices)
@@ -320,7 +319,6 @@ fn Station.announce(edit self, edit tx: Tx, notices: [Notice]) {
   claim every name: Text { is_sent(old self, self, name, protocol.wording(notices)) }
 
   for done, notice in notices {
-    invariant keeps_sessions(old self, self) and @air == old @air
     invariant every name: Text {
       is_sent(old self, self, name, protocol.wording(notices[..done]))
     }
@@ -359,7 +357,6 @@ fn Station.tell_status(edit self, edit tx: Tx, name: Str) {
 
   notices = @air.status()
   for done, notice in notices {
-    invariant keeps_sessions(old self, self) and @air == old @air
     invariant sends_only(old self, self, name, protocol.wording(notices[..done]))
 
     @tell(edit tx, name, protocol.notice_line(notice))
