@@ -58,6 +58,7 @@ spec fn Station.has_ended(self, session: Session) -> Bool {
   @session_id(session.name) != session.id
 }
 
+// Nobody was signed in or out.
 spec fn keeps_sessions(before: Station, after: Station) -> Bool {
   after.last_session_id == before.last_session_id
     and every name: Text { after.session_id(name) == before.session_id(name) }
@@ -65,8 +66,11 @@ spec fn keeps_sessions(before: Station, after: Station) -> Bool {
 
 // Whether a command is in order. An offer also needs its studio to be signed in.
 spec fn Station.allows(self, sender: Source, command: Command) -> Bool {
-  if command is :offer(_, :studio(to)) and @session_id(to) is none { return false }
-  @air.allows(sender, command)
+  @air.allows(sender, command) and not @offers_to_absent(command)
+}
+
+spec fn Station.offers_to_absent(self, command: Command) -> Bool {
+  command is :offer(_, :studio(to)) and @session_id(to) is none
 }
 
 // Whether just this text was added to a source's outbox. It only goes missing if the client is more
@@ -98,6 +102,7 @@ spec fn sends_news(before: Station, after: Station, name: Str, reply: [u8]) -> B
   }
 }
 
+// That one source is sent the text, and the others nothing.
 spec fn sends_only(before: Station, after: Station, name: Str, text: [u8]) -> Bool {
   is_sent(before, after, name, text)
     and every other: Text { other == name or is_sent(before, after, other, []) }
@@ -141,11 +146,11 @@ pub fn Station.sign_in(edit self, edit tx: Tx, name: Str) -> Session {
     disconnects(old @air, @air, name)
   }
 
-  // The newcomer is sent the status as it is now, so it has missed nothing.
   claim every other: Text {
     other == name or is_sent(old self, self, other, news(old self, self))
   }
 
+  // The newcomer is sent the status as it is now, so it has missed nothing.
   claim @clients.get(name) is some(client)
     and is_added(Outbox {}, client.outbox, protocol.wording(@air.status()) + "OK {name}\n")
 
@@ -211,6 +216,11 @@ pub fn Station.answer(
     } else {
       @air == old @air
     }
+  }
+
+  // Even if a deadline has just passed, only an offer to an absent studio is kept from the air.
+  claim if not (old self).has_ended(session) and request is some(:command(command)) {
+    Air.obey called or (old self).offers_to_absent(command)
   }
 
   // Whatever one source sends, it can't take the air from another that keeps up its heartbeats.
