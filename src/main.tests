@@ -482,6 +482,14 @@ test "each timeout is set by its own option" with scenarios {
   })
 }
 
+test "an acceptance can bring the deadline forward" with scenarios {
+  with_sources(options: ["--release-timeout=2s"], script => {
+    script.run("automation", "OFFER #0 north")
+    script.run("north", "ACCEPT #1")
+    script.expect_after(2s, "CANCELED #1 unreleased")
+  })
+}
+
 test "automation's offer holds off a takeover only until it lapses" with scenarios {
   with_sources(script => {
     script.run("automation", "OFFER #0 north")
