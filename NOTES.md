@@ -26,6 +26,8 @@
   by then, it carries on with the same turn, and any offer that it made still stands.
 - A source has one connection. Signing in again ends the earlier one.
 - A handover is canceled when the connection of the studio that was offered the air ends or is replaced.
+- After 30 wrong tokens, a public address gets `BYE try_later`, with one more try every 2 seconds.
+  Local and private addresses aren't limited, and nor is a token of 16 bytes or more.
 - A connection is closed after 60 seconds of silence, unless it has signed in.
 - A client is disconnected when over 64 KB of output is waiting for it, or when it has blocked the
   server's sends for 60 seconds by not reading.

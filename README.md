@@ -87,28 +87,54 @@ cut off can't be told that it lost the air, so it should go quiet by itself once
 timeout has passed since it sent the last heartbeat that got an `OK`.
 
 ## What's proved
-These are about the decisions in src/air.stet, whose state has room for just one live source.
+**Who is on air** (src/air.stet, whose state has room for just one live source)
 - A studio goes on air only by taking over automation's current turn, or when the live source
   releases an offer that it made and that studio accepted.
 - No other source's command, no disconnection and no lapsed offer takes a studio off the air.
 - Once the live studio has been silent for the timeout, applying the deadlines puts automation on
-  air and cancels any handover. No command is carried out before that has been done.
-- Only the live source's own heartbeat extends its turn. A heartbeat or a release that's in order and
-  on time always works.
+  air and cancels any handover. Short of that, it cancels a handover if its time is up, and not
+  before. No command is carried out until the deadlines have been applied.
+- Only the live source's own heartbeat extends its turn.
+- Each command that acts on the air works just when the table above allows it, and does what the
+  table says. A refused command changes nothing.
 - A turn that has ended or an offer that was canceled never comes back, and any command about it is
-  refused. A refused command changes nothing.
-- Each switch produces exactly one `LIVE` notice, which names the new source, and a command or a
-  deadline that makes no switch produces none.
+  refused.
+- Each switch, offer, acceptance and canceled handover produces exactly one notice, with the right
+  number, source and reason, and there are no others. The status gives the live source and the steps
+  that any handover has had.
+- The time that the timer is given is that of the next deadline.
 
-It's also proved that a connection is signed in only under the name that the token check returned.
+**Who may act, and who is told** (src/station.stet and src/talk.stet)
+- A connection is signed in only under the name that the token check returned. Until then, all that
+  its handler sends is `BYE` with `hello_first`, `bad_token` or `try_later`, whichever applies.
+- A command is only ever carried out as the source that signed in on its connection.
+- A session that was replaced or has ended can change nothing, and never comes back.
+- Every notice is added to the outbox of everyone who is signed in, once, in the same order and in
+  the words above. A newcomer's outbox starts with the status. Nothing else is added but a client's
+  own replies, one for each line, and a command's reply is `OK` just when it was carried out. The
+  exception is a client with over 64 KB waiting, whose outbox becomes `BYE too_slow`.
+- A connection passes each outbox that it takes to the listener's `send`, once and in order.
+
+**Starting** (src/main.stet)
+- Each timeout is the one that its option gives, and the first turn is drawn from 10^12 numbers. So
+  it's very unlikely, though not impossible, that a number from before a restart is current again.
+
+The proofs start from a parsed line, and stop at `send`. They take Stet's listener, token check,
+option parser and shared state as given. They say nothing about how soon anything happens.
 
 ## What's only tested
-Parsing and wording lines, carrying out a command as the source that sent it, delivering notices,
-the timer, when offers lapse, that the other commands work, reconnecting, and slow clients. That a
-message from before a restart is stale rests on the random start, which is one of 10^12 numbers.
+- Parsing lines, and which reason an `ERR` gives.
+- That the timer wakes on time, and that a connection is woken when it has output.
+- That a connection which ends is signed out, and the listener's own goodbyes, such as `BYE idle`.
+- That slow, flooding and idle clients hold nobody up, and when they're dropped.
+- That wrong tokens are refused and limited, and that no token is logged or sent to a source.
+- The default timeouts, and that bad settings are refused.
 
 src/main.tests runs the whole server on a simulated network, src/model.tests compares it with a
 plain model on generated sessions, and test/ runs the built program under load.
+
+Two things are checked at run time, and would panic: that a client's row exists when it's looked up,
+and that the turn and session counters don't overflow.
 
 ## The source
 - **air.stet** decides who is on air.
