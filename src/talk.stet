@@ -45,6 +45,14 @@ pub fn handle_connection(edit connection: listener.Connection, tokens: config.To
     }
   }
 
+  // The claims on `send` see all that's sent.
+  claim never uses network except [
+    listener.Connection.send,
+    listener.Connection.read_line,
+    listener.Connection.read_line_or,
+    auth_throttle.verify_token_text,
+  ]
+
   connection.mark_idle()
   line = connection.read_line(max_line_size)
   token = protocol.parse_hello(line) else return connection.send("BYE hello_first\n")
