@@ -350,22 +350,22 @@ test "half a line holds up neither the fallback nor the news of it" with scenari
   })
 }
 
+// North goes on and off air, from turn #0, and only it and automation read the notices.
+fn Script.switch_often(self, switch_count: Int) {
+  for batch in @first_turn..@first_turn + switch_count by 200 {
+    var commands = ""
+    for turn in batch..batch + 200 by 2 { commands.add("TAKE {turn}\nSIGNOFF {turn + 1}\n") }
+    expect send_text("north", commands).count(line => line == "OK") == 200
+    expect receive("automation").size == 200
+  }
+}
+
 test "a client that stops reading delays no fallback, and is dropped after 60 seconds"
     with scenarios {
   with_sources(script => {
     // These notices are more than the network holds for south, but don't fill its outbox too.
-    first = script.first_turn
-    for batch in 0..2400 by 200 {
-      var commands = ""
-      for turn in first + batch..first + batch + 200 by 2 {
-        commands.add("TAKE {turn}\nSIGNOFF {turn + 1}\n")
-      }
-
-      expect send_text("north", commands).count(line => line == "OK") == 200
-      expect receive("automation").size == 200
-    }
-
-    turn = first + 2400
+    script.switch_often(2400)
+    turn = script.first_turn + 2400
     expect send("north", "TAKE {turn}").last() == "OK"
     wait(5s)
     expect receive("north") == ["LIVE {turn + 2} automation silence"]
@@ -375,6 +375,15 @@ test "a client that stops reading delays no fallback, and is dropped after 60 se
     expect not since.was_logged("signed out: south")
     wait(6s)
     expect send("automation", "OFFER {turn + 2} south").last() == "ERR not_connected"
+  })
+}
+
+test "a studio that was dropped for falling behind can't be offered the air" with scenarios {
+  with_sources(script => {
+    // South reads nothing, and these notices are more than the network and its outbox hold.
+    script.switch_often(5000)
+    script.refused("automation", "OFFER {script.first_turn + 5000} south", "not_connected")
+    script.run("north", "TAKE {script.first_turn + 5000}")
   })
 }
 

@@ -43,3 +43,16 @@ test "a client that falls too far behind is dropped, and the others miss nothing
 
   expect station.take_outbox(slow) == Outbox { text: "BYE too_slow\n", is_last: true }
 }
+
+test "a studio that was dropped for falling behind can't take the air" {
+  var station = new_station(), tx = Tx.for_test()
+  north = station.sign_in(edit tx, "north")
+  slow = station.sign_in(edit tx, "south")
+  for turn in 0..4000 by 2 {
+    _ = station.exchange(north, "TAKE {turn}", 0s)
+    _ = station.exchange(north, "SIGNOFF {turn + 1}", 0s)
+  }
+
+  expect station.exchange(slow, "TAKE 4000", 0s) == "BYE too_slow\n"
+  expect station.air.live.source == :automation
+}
