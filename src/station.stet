@@ -42,6 +42,10 @@ pub type Station {
   claim every pub method except [sign_in, answer, take_outbox] {
     every name: Text { is_sent(old self, self, name, news(old self, self)) }
   }
+  // So a studio hears of any handover to it, since there's none to one that isn't signed in.
+  claim every name: Text {
+    if @air.handover?.to == protocol.source_named(name) { @clients.has(name) }
+  }
   claim every method { (old @air.history).is_prefix_of(@air.history) }
   // Only a command or a deadline changes who is live.
   claim every pub method except [answer, expire] { @air.live == old @air.live }
@@ -73,21 +77,11 @@ spec fn Station.offers_to_absent(self, command: Command) -> Bool {
   command is :offer(_, :studio(to)) and @session_id(to) is none
 }
 
-// Whether just this text was added to a source's outbox. It only goes missing if the client is more
-// than 64 KB behind, and then its connection ends.
+// Whether just this text was added to a source's outbox, if it's signed in both before and after.
 spec fn is_sent(before: Station, after: Station, name: Str, text: [u8]) -> Bool {
   was = before.clients.get(name) else return true
   now = after.clients.get(name) else return true
-  is_added(was.outbox, now.outbox, text)
-}
-
-spec fn is_added(before: Outbox, after: Outbox, text: [u8]) -> Bool {
-  if before.is_last or text.is_empty() { return after == before }
-  if before.text.size + text.size > 65_536 {
-    return after.is_last and after.text == "BYE too_slow\n"
-  }
-
-  not after.is_last and after.text == before.text + text
+  now.outbox.text == was.outbox.text + text
 }
 
 // The lines for all that has happened to the air between the two.
@@ -122,6 +116,7 @@ spec fn disconnects(before: Air, after: Air, name: Str) -> Bool {
 }
 
 pub fn Station.new(air: Air) -> Station {
+  proved require air.handover is none
   claim every name: Text { result.session_id(name) is none }
 
   Station { air }
@@ -130,6 +125,8 @@ pub fn Station.new(air: Air) -> Station {
 fn Station.visit_tables(edit self, edit visitor: Visitor) { @clients.visit(edit visitor) }
 
 pub fn new(air: Air) -> SharedState<Station> {
+  proved require air.handover is none
+
   shared_state.new(Station(air), Station.visit_tables)
 }
 
@@ -152,7 +149,7 @@ pub fn Station.sign_in(edit self, edit tx: Tx, name: Str) -> Session {
 
   // The newcomer is sent the status as it is now, so it has missed nothing.
   claim @clients.get(name) is some(client)
-    and is_added(Outbox {}, client.outbox, protocol.wording(@air.status()) + "OK {name}\n")
+    and client.outbox.text == protocol.wording(@air.status()) + "OK {name}\n"
 
   @remove_client(edit tx, name)
   @last_session_id += 1
