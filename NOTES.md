@@ -25,10 +25,11 @@
 - A live studio whose connection ends stays on air until its heartbeat is due. If it signs in again
   by then, it carries on with the same turn, and any offer that it made still stands.
 - A source has one connection. Signing in again ends the earlier one.
-- A handover is canceled when the connection of the studio that was offered the air ends or is replaced.
+- A handover is canceled when the studio that was offered the air is signed out, or signs in again.
 - After 30 wrong tokens, a public address gets `BYE try_later`, with one more try every 2 seconds.
   Local and private addresses aren't limited, and nor is a token of 16 bytes or more.
 - A connection is closed after 60 seconds of silence, unless it has signed in.
-- A client is disconnected when over 64 KB of output is waiting for it, or when it has blocked the
-  server's sends for 60 seconds by not reading.
+- A client is signed out as soon as over 64 KB of output is waiting for it. That output is dropped,
+  and `BYE too_slow` follows whatever was already on its way.
+- A connection is closed when it has blocked the server's sends for 60 seconds by not reading.
 - Deadlines go by elapsed time, so changing the date doesn't move them.

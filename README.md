@@ -111,8 +111,9 @@ timeout has passed since it sent the last heartbeat that got an `OK`.
 - A session that was replaced or has ended can change nothing, and never comes back.
 - Every notice is added to the outbox of everyone who is signed in, once, in the same order and in
   the words above. A newcomer's outbox starts with the status. Nothing else is added but a client's
-  own replies, one for each line, and a command's reply is `OK` just when it was carried out. The
-  exception is a client with over 64 KB waiting, whose outbox becomes `BYE too_slow`.
+  own replies, one for each line, and a command's reply is `OK` just when it was carried out.
+- A client is signed out as too slow just when it has over 64 KB waiting, and there's never a
+  handover to a studio that isn't signed in.
 - A connection passes each outbox that it takes to the listener's `send`, once and in order.
 
 **Starting** (src/main.stet)

@@ -5,6 +5,7 @@ must only panic explicitly
 
 import cli
 import net
+import shared_state
 import tasks
 import server/config
 import server/listener
@@ -21,6 +22,9 @@ claim never uses station.Station.take_outbox except [talk.take_outbox]
 claim never uses talk.take_outbox except [talk.serve_session]
 claim never uses talk.serve_session except [talk.handle_connection]
 claim never uses Air.obey except [station.Station.answer]
+
+// Nothing can add to an outbox without dropping the clients that have fallen too far behind.
+claim never uses shared_state.change except [station.change, talk.take_outbox]
 
 data Options is cli.Cli {
   listen: net.Address,              // where studios and automation connect

@@ -1,11 +1,12 @@
 // The state that all connections share: the air, who is signed in, and what each has yet to be
 // sent. A change to the air and its notices are made in one step, so everyone hears the same story.
+import clock
 import shared_state { SharedState, Table, Tx, Visitor }
 import tasks
 import ./air { Air, Command, Notice, Refusal, Source, Turn }
 import ./protocol { Request }
 
-pub const max_outbox_size = 64 << 10  // A client that falls further behind is disconnected.
+pub const max_outbox_size = 64 << 10  // A client that falls further behind is signed out.
 const output_added = tasks.Notify.new()
 pub const air_changed = tasks.Notify.new()
 
@@ -14,9 +15,9 @@ pub const air_changed = tasks.Notify.new()
 pub type Session { pub readonly name: Text, id: Int }
 
 // What a session has yet to be sent. If `is_last` is set, its connection ends after that.
-pub data Outbox { text: Text = "", is_last: Bool = false }
+pub data Outbox { text: Text, is_last: Bool }
 
-data Client { session_id: Int, outbox: Outbox = Outbox {} }
+data Client { session_id: Int, outbox: Text = "" }
 
 pub shared port Shared = SharedState<Station>
 
@@ -24,6 +25,7 @@ pub type Station {
   pub readonly air: Air,
   clients: Table<Text, Client> = Table(),
   last_session_id: Int = 0,
+  last_dropped: Table<Text, Int> = Table(),  // Each source's last session that fell too far behind.
 }
   // A session that has ended, or was replaced, never comes back.
   claim every method { @last_session_id >= old @last_session_id }
@@ -62,6 +64,10 @@ spec fn Station.has_ended(self, session: Session) -> Bool {
   @session_id(session.name) != session.id
 }
 
+spec fn Station.is_too_slow(self, name: Str) -> Bool {
+  @clients.get(name) is some(client) and client.outbox.size > 65_536
+}
+
 // Nobody was signed in or out.
 spec fn keeps_sessions(before: Station, after: Station) -> Bool {
   after.last_session_id == before.last_session_id
@@ -81,7 +87,7 @@ spec fn Station.offers_to_absent(self, command: Command) -> Bool {
 spec fn is_sent(before: Station, after: Station, name: Str, text: [u8]) -> Bool {
   was = before.clients.get(name) else return true
   now = after.clients.get(name) else return true
-  now.outbox.text == was.outbox.text + text
+  now.outbox == was.outbox + text
 }
 
 // The lines for all that has happened to the air between the two.
@@ -122,12 +128,26 @@ pub fn Station.new(air: Air) -> Station {
   Station { air }
 }
 
-fn Station.visit_tables(edit self, edit visitor: Visitor) { @clients.visit(edit visitor) }
+fn Station.visit_tables(edit self, edit visitor: Visitor) {
+  @clients.visit(edit visitor)
+  @last_dropped.visit(edit visitor)
+}
 
 pub fn new(air: Air) -> SharedState<Station> {
   proved require air.handover is none
 
   shared_state.new(Station(air), Station.visit_tables)
+}
+
+// Takes a step that adds to the outboxes, and at once drops anyone whom it leaves too far behind.
+pub fn change<R: Owned>(step: pure fn(edit Station, edit Tx) -> R allowing clock.Rerunnable) -> R {
+  claim Station.drop_slow_clients called
+
+  shared_state.change(Shared, (state, tx) => {
+    outcome = step(edit state, edit tx)
+    state.drop_slow_clients(edit tx)
+    outcome
+  })
 }
 
 // This is woken whenever `has_output` may have become true for a session with this name.
@@ -149,7 +169,7 @@ pub fn Station.sign_in(edit self, edit tx: Tx, name: Str) -> Session {
 
   // The newcomer is sent the status as it is now, so it has missed nothing.
   claim @clients.get(name) is some(client)
-    and client.outbox.text == protocol.wording(@air.status()) + "OK {name}\n"
+    and client.outbox == protocol.wording(@air.status()) + "OK {name}\n"
 
   @remove_client(edit tx, name)
   @last_session_id += 1
@@ -170,6 +190,40 @@ pub fn Station.sign_out(edit self, edit tx: Tx, session: Session) {
   }
 
   if @is_current(session) { @remove_client(edit tx, session.name) }
+}
+
+// Their backlog is dropped too, since they'll get the current status when they sign in again.
+pub fn Station.drop_slow_clients(edit self, edit tx: Tx) {
+  claim every name: Text {
+    @session_id(name)
+      == if (old self).is_too_slow(name) { none } else { (old self).session_id(name) }
+  }
+
+  // Only a handover to one of them is canceled.
+  claim @air == old @air or any name: Text {
+    (old self).is_too_slow(name) and disconnects(old @air, @air, name)
+  }
+
+  slow_names = Set.of(@slow_names())
+  for name in slow_names {
+    invariant every other: Text {
+      is_dropped = slow_names.has(other) and not _rest.has(other)
+      @session_id(other) == if is_dropped { none } else { (old self).session_id(other) }
+    }
+
+    invariant (old @air.history).is_prefix_of(@air.history)
+    invariant every other: Text { is_sent(old self, self, other, news(old self, self)) }
+
+    @last_dropped.put(name, @clients.at(name).session_id)
+    @remove_client(edit tx, name)
+    tx.wake_all(output_key(name))
+  }
+}
+
+fn Station.slow_names(self) -> List<Text> {
+  claim every name: Text { result.has(name) == @is_too_slow(name) }
+
+  @signed_in_names().filter(name => @clients.at(name).outbox.size > max_outbox_size)
 }
 
 fn Station.remove_client(edit self, edit tx: Tx, name: Str) {
@@ -297,24 +351,36 @@ pub fn Station.expire(edit self, edit tx: Tx, now: MonotonicTime) {
 }
 
 pub fn Station.has_output(self, session: Session) -> Bool {
-  claim result == (@has_ended(session) or @clients.get(session.name)?.outbox.text != "")
+  claim result == (@has_ended(session) or @clients.get(session.name)?.outbox != "")
 
-  not @is_current(session) or @clients.at(session.name).outbox.text != ""
+  not @is_current(session) or @clients.at(session.name).outbox != ""
 }
 
 pub fn Station.take_outbox(edit self, session: Session) -> Outbox {
-  claim if (old self).has_ended(session) { identical(self, old self) and result.is_last }
+  claim result.is_last == (old self).has_ended(session)
+  claim if result.is_last {
+    identical(self, old self)
+      and (result.text == "BYE too_slow\n" or result.text == "BYE replaced\n")
+  }
+
   claim keeps_sessions(old self, self) and @air == old @air
   claim every other: Text { other == session.name or is_sent(old self, self, other, []) }
 
   // All that was waiting is handed over, just once.
   claim if not (old self).has_ended(session) {
-    result == (old @clients).get(session.name)?.outbox
-      and @clients.get(session.name)?.outbox == Outbox {}
+    result.text == (old @clients).get(session.name)?.outbox
+      and @clients.get(session.name)?.outbox == ""
   }
 
-  if not @is_current(session) { return Outbox { text: "BYE replaced\n", is_last: true } }
-  replace(edit @clients.at_to_edit(session.name).outbox, Outbox {})
+  if not @is_current(session) {
+    was_dropped = @last_dropped.get(session.name) == session.id
+    return Outbox {
+      text: if was_dropped { "BYE too_slow\n" } else { "BYE replaced\n" },
+      is_last: true,
+    }
+  }
+
+  Outbox { text: replace(edit @clients.at_to_edit(session.name).outbox, ""), is_last: false }
 }
 
 fn Station.is_current(self, session: Session) -> Bool {
@@ -374,14 +440,6 @@ fn Station.tell(edit self, edit tx: Tx, name: Str, line: Str) {
   claim keeps_sessions(old self, self) and @air == old @air
   claim sends_only(old self, self, name, line + "\n")
 
-  edit outbox = @clients.at_to_edit(name).outbox
-  if outbox.is_last { return }
-  outbox.text.add("{line}\n")
-
-  // The backlog is dropped, since the client will get the current status when it signs in again.
-  if outbox.text.size > max_outbox_size {
-    outbox = Outbox { text: "BYE too_slow\n", is_last: true }
-  }
-
+  @clients.at_to_edit(name).outbox.add("{line}\n")
   tx.wake_all(output_key(name))
 }

@@ -10,6 +10,7 @@ fn new_station() -> Station {
 fn Station.exchange(edit self, session: Session, line: Str, time: Duration) -> Text {
   var tx = Tx.for_test()
   @answer(edit tx, session, protocol.parse_request(line), start + time)
+  @drop_slow_clients(edit tx)
   @take_outbox(session).text
 }
 
@@ -55,4 +56,23 @@ test "a studio that was dropped for falling behind can't take the air" {
 
   expect station.exchange(slow, "TAKE 4000", 0s) == "BYE too_slow\n"
   expect station.air.live.source == :automation
+}
+
+test "a studio is dropped at one byte over 64 KB, and that cancels an offer to it" {
+  excess = each(0, 1)
+  var station = new_station(), tx = Tx.for_test()
+  automation = station.sign_in(edit tx, "automation")
+  _ = station.take_outbox(automation)
+  south = station.sign_in(edit tx, "south")
+  _ = station.take_outbox(south)
+  station.tell(edit tx, "south", "x".repeat(65_536 - "\nOFFERED 1 south\n".size + excess))
+
+  heard = station.exchange(automation, "OFFER 0 south", 0s)
+  if excess == 0 {
+    expect heard == "OFFERED 1 south\nOK\n"
+    expect station.take_outbox(south).text.size == 65_536
+  } else {
+    expect heard == "OFFERED 1 south\nOK\nCANCELED 1 disconnected\n"
+    expect station.take_outbox(south) == Outbox { text: "BYE too_slow\n", is_last: true }
+  }
 }

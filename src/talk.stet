@@ -19,7 +19,7 @@ pub const options: listener.Options = listener.Options {
 unique type SignedIn { session: Session } cleanup sign_out(session)
 
 fn sign_out(session: Session) {
-  shared_state.change(Shared, (state, tx) => state.sign_out(edit tx, session))
+  station.change((state, tx) => state.sign_out(edit tx, session))
 }
 
 pub fn handle_connection(edit connection: listener.Connection, tokens: config.Tokens) {
@@ -58,7 +58,7 @@ pub fn handle_connection(edit connection: listener.Connection, tokens: config.To
   token = protocol.parse_hello(line) else return connection.send("BYE hello_first\n")
   match auth_throttle.verify_token_text(connection.socket, token, tokens) {
     :valid(name) => {
-      session = shared_state.change(Shared, (state, tx) => state.sign_in(edit tx, name))
+      session = station.change((state, tx) => state.sign_in(edit tx, name))
       signed_in = SignedIn { session }
       serve_session(edit connection, signed_in.session)
     }
@@ -109,10 +109,7 @@ fn serve_session(edit connection: listener.Connection, session: Session) {
     ) else continue
 
     request = protocol.parse_request(line)
-    shared_state.change(
-      Shared,
-      (state, tx) => state.answer(edit tx, session, request, Clock.monotonic()),
-    )
+    station.change((state, tx) => state.answer(edit tx, session, request, Clock.monotonic()))
   }
 }
 

@@ -10,7 +10,7 @@ pub fn run() {
   }
 
   while not tasks.is_canceled() {
-    shared_state.change(Shared, (state, tx) => state.expire(edit tx, Clock.monotonic()))
+    station.change((state, tx) => state.expire(edit tx, Clock.monotonic()))
     deadline = next_deadline()
     timeout = if deadline is some(time) { time - Clock.monotonic() } else { forever }
     _ = station.air_changed.wait_until(timeout, () => next_deadline() != deadline)
