@@ -21,8 +21,13 @@ def token(name):
 
 
 class Client:
-    def __init__(self, name):
-        self.socket = socket.create_connection(("127.0.0.1", PORT), timeout=30)
+    def __init__(self, name, has_small_buffers=False):
+        self.socket = socket.socket()
+        if has_small_buffers:  # Then the system holds under 100 KB for it, and not megabytes.
+            self.socket.setsockopt(socket.SOL_SOCKET, socket.SO_RCVBUF, 2048)
+            self.socket.setsockopt(socket.IPPROTO_TCP, socket.TCP_MAXSEG, 536)
+        self.socket.settimeout(30)
+        self.socket.connect(("127.0.0.1", PORT))
         self.lines = self.socket.makefile("r")
         self.send(f"HELLO {token(name)}")
         self.turn = int(self.read().split()[1])
@@ -89,6 +94,14 @@ def a_client_that_stops_reading_holds_nobody_up(north):
     assert goodbye == "BYE too_slow", goodbye
     turns = [int(notice.split()[1]) for notice in notices]
     assert turns == list(range(stalled.turn + 1, stalled.turn + 1 + len(turns)))
+
+
+def a_crowd_that_stops_reading_disconnects_nobody_else():
+    crowd = [Client(name, has_small_buffers=True) for name in LISTENERS[:40]]
+    flood(Client("north"), 6000, [])
+    for stalled in crowd:
+        assert stalled.lines.read().endswith("\nBYE too_slow\n")
+        stalled.close()
 
 
 def a_client_that_never_stops_sending_holds_nobody_up():
@@ -169,6 +182,9 @@ def main():
         the_longest_line_is_read_and_a_longer_one_is_not()
         a_client_that_stops_reading_holds_nobody_up(north)
         a_client_that_never_stops_sending_holds_nobody_up()
+
+    with running_server():
+        a_crowd_that_stops_reading_disconnects_nobody_else()
 
     with running_server(max_files=FEW_FILES):
         strangers_who_fill_the_server_lock_nobody_out()
