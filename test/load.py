@@ -23,7 +23,7 @@ def token(name):
 class Client:
     def __init__(self, name, has_small_buffers=False):
         self.socket = socket.socket()
-        if has_small_buffers:  # Then the system holds under 100 KB for it, and not megabytes.
+        if has_small_buffers:  # Then the system holds much less of what it doesn't read.
             self.socket.setsockopt(socket.SOL_SOCKET, socket.SO_RCVBUF, 2048)
             self.socket.setsockopt(socket.IPPROTO_TCP, socket.TCP_MAXSEG, 536)
         self.socket.settimeout(30)
@@ -38,6 +38,13 @@ class Client:
 
     def read(self):
         return self.lines.readline().rstrip("\n")
+
+    def run(self, command, *notices):
+        """Sends a command that has to succeed, after just these notices."""
+        self.send(command)
+        for expected in [*notices, "OK"]:
+            line = self.read()
+            assert line == expected, (command, expected, line)
 
     def close(self):
         self.lines.close()
@@ -96,9 +103,56 @@ def a_client_that_stops_reading_holds_nobody_up(north):
     assert turns == list(range(stalled.turn + 1, stalled.turn + 1 + len(turns)))
 
 
-def a_crowd_that_stops_reading_disconnects_nobody_else():
-    crowd = [Client(name, has_small_buffers=True) for name in LISTENERS[:40]]
-    flood(Client("north"), 6000, [])
+def take_every_kind_of_step(north, south, ends_in_silence):
+    """Causes each notice by each route, and checks all that north hears. Returns the new south."""
+    turn = north.turn + 1
+    north.run(f"TAKE {north.turn}", f"LIVE {turn} north takeover")
+    north.run(f"HEARTBEAT {turn}")
+
+    north.run(f"OFFER {turn} south", f"OFFERED {turn + 1} south")
+    north.run(f"CANCEL {turn + 1}", f"CANCELED {turn + 1} withdrawn")
+
+    north.run(f"OFFER {turn} south", f"OFFERED {turn + 2} south")
+    south.close()
+    assert north.read() == f"CANCELED {turn + 2} disconnected"
+
+    replaced = Client("south")
+    north.run(f"OFFER {turn} south", f"OFFERED {turn + 3} south")
+    south = Client("south")
+    assert north.read() == f"CANCELED {turn + 3} disconnected"
+    replaced.close()
+
+    turn += 4
+    north.run(f"OFFER {turn - 4} south", f"OFFERED {turn} south")
+    south.run(f"ACCEPT {turn}", f"OFFERED {turn} south", f"ACCEPTED {turn} south")
+    north.run(f"RELEASE {turn}", f"ACCEPTED {turn} south", f"LIVE {turn} south handover")
+
+    north.turn = turn + 1
+    if ends_in_silence:
+        assert north.read() == f"LIVE {north.turn} automation silence"
+    else:
+        signoff = f"LIVE {north.turn} automation signoff"
+        south.run(f"SIGNOFF {turn}", f"LIVE {turn} south handover", signoff)
+        assert north.read() == signoff
+    return south
+
+
+def a_crowd_that_stops_reading_changes_nothing_for_the_others(crowd_size):
+    """Every step has to work at each size of the crowd's backlog, from none up to the limit."""
+    crowd = [Client(name, has_small_buffers=True) for name in LISTENERS[:crowd_size]]
+    for stalled in crowd:
+        stalled.socket.sendall(b"STATUS\n" * 5000)  # The replies fill the system's buffers.
+
+    north, south = Client("north"), Client("south")
+    with open("server.log", "rb") as log:
+        log.seek(0, os.SEEK_END)
+        logged, cycle = b"", 0
+        while logged.count(b'signed out: "0') < crowd_size:  # Only the crowd's names start with 0.
+            cycle += 1  # Each adds 330 bytes. Only one waits for the fallback, which takes seconds.
+            assert cycle < 20_000, "the crowd was never dropped"
+            south = take_every_kind_of_step(north, south, ends_in_silence=cycle == 150)
+            logged += log.read()
+
     for stalled in crowd:
         assert stalled.lines.read().endswith("\nBYE too_slow\n")
         stalled.close()
@@ -183,8 +237,9 @@ def main():
         a_client_that_stops_reading_holds_nobody_up(north)
         a_client_that_never_stops_sending_holds_nobody_up()
 
-    with running_server():
-        a_crowd_that_stops_reading_disconnects_nobody_else()
+    for crowd_size in [1, 40, len(LISTENERS)]:
+        with running_server():
+            a_crowd_that_stops_reading_changes_nothing_for_the_others(crowd_size)
 
     with running_server(max_files=FEW_FILES):
         strangers_who_fill_the_server_lock_nobody_out()
