@@ -20,6 +20,10 @@ def token(name):
     return f"the-secret-token-of-{name}"
 
 
+class ServerFull(Exception):
+    pass
+
+
 class Client:
     def __init__(self, name, has_small_buffers=False):
         self.socket = socket.socket()
@@ -30,7 +34,10 @@ class Client:
         self.socket.connect(("127.0.0.1", PORT))
         self.lines = self.socket.makefile("r")
         self.send(f"HELLO {token(name)}")
-        self.turn = int(self.read().split()[1])
+        status = self.read()
+        if status == "BYE full":
+            raise ServerFull()
+        self.turn = int(status.split()[1])
         assert self.read() == f"OK {name}"
 
     def send(self, line):
@@ -137,9 +144,27 @@ def take_every_kind_of_step(north, south, ends_in_silence):
     return south
 
 
-def a_crowd_that_stops_reading_changes_nothing_for_the_others(crowd_size):
+def crowd_of(size):
+    return [Client(name, has_small_buffers=True) for name in LISTENERS[:size]]
+
+
+def crowd_that_nearly_fills_the_server():
+    room = [Client(name) for name in ["automation", "north", "south"]]
+    crowd = []
+    with suppress(ServerFull):
+        for name in LISTENERS:
+            crowd.append(Client(name, has_small_buffers=True))
+    assert 20 <= len(crowd) < len(LISTENERS), len(crowd)
+
+    for client in room + crowd[-2:]:
+        client.socket.shutdown(socket.SHUT_WR)
+        client.lines.read()  # This waits until the server has closed its end.
+        client.close()
+    return crowd[:-2]
+
+
+def a_crowd_that_stops_reading_changes_nothing_for_the_others(crowd):
     """Every step has to work at each size of the crowd's backlog, from none up to the limit."""
-    crowd = [Client(name, has_small_buffers=True) for name in LISTENERS[:crowd_size]]
     for stalled in crowd:
         stalled.socket.sendall(b"STATUS\n" * 5000)  # The replies fill the system's buffers.
 
@@ -147,7 +172,7 @@ def a_crowd_that_stops_reading_changes_nothing_for_the_others(crowd_size):
     with open("server.log", "rb") as log:
         log.seek(0, os.SEEK_END)
         logged, cycle = b"", 0
-        while logged.count(b'signed out: "0') < crowd_size:  # Only the crowd's names start with 0.
+        while logged.count(b'signed out: "0') < len(crowd):  # Only the crowd's names start with 0.
             cycle += 1  # Each adds 330 bytes. Only one waits for the fallback, which takes seconds.
             assert cycle < 20_000, "the crowd was never dropped"
             south = take_every_kind_of_step(north, south, ends_in_silence=cycle == 150)
@@ -208,7 +233,7 @@ def strangers_who_fill_the_server_lock_nobody_out():
 
 
 @contextmanager
-def running_server(max_files=None):
+def running_server(max_files=None, settings=None):
     def limit_files():
         if max_files:
             resource.setrlimit(resource.RLIMIT_NOFILE, (max_files, max_files))
@@ -218,8 +243,8 @@ def running_server(max_files=None):
         server = subprocess.Popen(
             [os.environ["PROGRAM"], "--listen", f"127.0.0.1:{PORT}",
              "--heartbeat-timeout", f"{HEARTBEAT_SECONDS}s"],
-            env={**os.environ, "TOKENS": tokens}, stdout=subprocess.PIPE, stderr=log,
-            preexec_fn=limit_files)
+            env={**os.environ, **(settings or {}), "TOKENS": tokens}, stdout=subprocess.PIPE,
+            stderr=log, preexec_fn=limit_files)
     try:
         assert server.stdout.readline().startswith(b"listening on ")
         yield
@@ -239,7 +264,11 @@ def main():
 
     for crowd_size in [1, 40, len(LISTENERS)]:
         with running_server():
-            a_crowd_that_stops_reading_changes_nothing_for_the_others(crowd_size)
+            a_crowd_that_stops_reading_changes_nothing_for_the_others(crowd_of(crowd_size))
+
+    with running_server(settings={"STET_MEMORY": "32M"}):
+        crowd = crowd_that_nearly_fills_the_server()
+        a_crowd_that_stops_reading_changes_nothing_for_the_others(crowd)
 
     with running_server(max_files=FEW_FILES):
         strangers_who_fill_the_server_lock_nobody_out()
