@@ -1,18 +1,19 @@
 // Handles one connection: it signs the client in, passes on its commands, and sends its outbox.
 import net
 import shared_state
-import tasks
 import server/auth_throttle
 import server/config
 import server/listener
 import ./protocol { max_line_size }
 import ./station { Outbox, Session, Shared }
 
+// A connection has no memory limit of its own, because a change that it makes copies everyone's
+// outbox, so a limit would end it for other clients' backlogs. Its lines and outbox are bounded.
 pub const options: listener.Options = listener.Options {
   files_per_connection: 0,
-  memory_per_connection: (20 << 10) + 2 * station.max_outbox_size,  // One fills as one is sent.
+  // One outbox is being sent, and one is filling. The rest is for a change's copies of that one.
+  memory_per_connection: (20 << 10) + 6 * station.max_outbox_size,
   shutdown_timeout: 4s,
-  limits: tasks.Limits { cpu: :per_slice(10s), memory: 2 << 20 },
 }
 
 // Signs the session out however its connection ends, even in a panic.
