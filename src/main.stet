@@ -23,6 +23,9 @@ claim never uses talk.take_outbox except [talk.serve_session]
 claim never uses talk.serve_session except [talk.handle_connection]
 claim never uses Air.obey except [station.Station.answer]
 
+// Both of these are proved to apply the deadlines by the clock's own time.
+claim never uses station.Station.expire except [timer.run, station.Station.answer]
+
 // Nothing can add to an outbox without dropping the clients that have fallen too far behind.
 claim never uses shared_state.change except [station.change, talk.take_outbox]
 

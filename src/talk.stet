@@ -78,6 +78,16 @@ fn serve_session(edit connection: listener.Connection, session: Session) {
       and now == time
   }
 
+  // No line is passed over.
+  claim before take_outbox {
+    after listener.Connection.read_line_or returned some(_) { station.Station.answer called }
+  }
+
+  // Nor does one make two changes. This doesn't count `answer`, as a change may redo its draft.
+  claim before station.change {
+    after station.change returned _ { listener.Connection.read_line_or returned some(_) }
+  }
+
   // The client is sent each outbox that's taken for it, once and in order, and none after the last.
   claim before take_outbox(taken_for) {
     taken_for == session
