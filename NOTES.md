@@ -3,8 +3,16 @@
 ## Open questions
 - **Should a restart keep a studio on air?** The spec doesn't mention restarts. Nothing is saved, so
   the server always starts with automation live, and a studio that was on air has to take it again.
+  A studio that hasn't reconnected yet may stay on air by itself for one heartbeat timeout, while
+  another source is already live. To close that gap, the server could save the turn, or wait that
+  long before it listens.
 - **Should automation be able to refuse a takeover?** It isn't asked, so that a presenter can still
-  get on air when automation has crashed or hung.
+  get on air when automation has crashed or hung. But while an offer from automation stands, `TAKE`
+  gets `busy`, even if automation has since crashed. By default that lasts up to 90 seconds, unless
+  the studio that was offered the air cancels. The alternative is for `TAKE` to cancel the offer.
+- **Should a short token be refused?** One under 16 bytes only gets a warning at startup. Wrong
+  tokens from a private address aren't limited or logged, so a four-digit token can be guessed in
+  about a second. The alternative is to refuse to start.
 
 ## Rules that must always hold
 1. Exactly one source is live at every moment, and everyone is told of each switch, in the same order.
@@ -31,5 +39,6 @@
 - A connection is closed after 60 seconds of silence, unless it has signed in.
 - A client is signed out as soon as over 64 KB of output is waiting for it. That output is dropped,
   and `BYE too_slow` follows whatever was already on its way.
-- A connection is closed when it has blocked the server's sends for 60 seconds by not reading.
+- While a client blocks the server's sends by not reading, its own lines aren't read either, even
+  its heartbeats. Its connection is closed after 60 seconds of that.
 - Deadlines go by elapsed time, so changing the date doesn't move them.

@@ -10,7 +10,8 @@ Build it with `stet build`. Give each source a name and a secret token, and name
     tmp/main --listen 127.0.0.1:9000
 
 Real tokens should be random, as from `openssl rand -hex 16`. Nothing is encrypted, so keep the
-server on a network that you trust. A name is 1 to 64 letters, digits, `-` or `_`.
+server on a network that you trust. A name is 1 to 64 letters, digits, `-` or `_`, and a token has
+to fit in the `HELLO` line.
 
 | Option | Default | How long |
 |-|-|-|
@@ -82,9 +83,10 @@ If it can, the server sends `BYE reason` before it closes a connection. The reas
 `bad_token`, `try_later` (too many wrong tokens), `replaced`, `too_long`, `too_slow`, `idle`, `full`
 or `shutdown`.
 
-A studio should send a heartbeat every second from the `LIVE` notice that names it. A studio that's
-cut off can't be told that it lost the air, so it should go quiet by itself once the heartbeat
-timeout has passed since it sent the last heartbeat that got an `OK`.
+A studio should send a heartbeat as soon as a `LIVE` notice names it, and then every second, and it
+has to keep reading the replies. That notice may have been held up on the way, and a studio that's
+cut off can't be told that it lost the air. So it should start at its first heartbeat's `OK`, and go
+quiet by itself once the heartbeat timeout has passed since it sent the last one that got an `OK`.
 
 ## What's proved
 **Who is on air** (src/air.stet, whose state has room for just one live source)
@@ -108,7 +110,7 @@ timeout has passed since it sent the last heartbeat that got an `OK`.
 - A connection is signed in only under the name that the token check returned. Until then, all that
   its handler sends is `BYE` with `hello_first`, `bad_token` or `try_later`, whichever applies.
 - A command is only ever carried out as the source that signed in on its connection.
-- A session that was replaced or has ended can change nothing, and never comes back.
+- A session that was replaced, was too slow or has ended can change nothing, and never comes back.
 - Every notice is added to the outbox of everyone who is signed in, once, in the same order and in
   the words above. A newcomer's outbox starts with the status. Nothing else is added but a client's
   own replies, one for each line, and a command's reply is `OK` just when it was carried out.
@@ -121,13 +123,16 @@ timeout has passed since it sent the last heartbeat that got an `OK`.
   it's very unlikely, though not impossible, that a number from before a restart is current again.
 
 The proofs start from a parsed line, and stop at `send`. They take Stet's listener, token check,
-option parser and shared state as given. They say nothing about how soon anything happens.
+option parser and shared state as given. They say nothing about memory, or about how soon anything
+happens.
 
 ## What's only tested
-- Parsing lines, and which reason an `ERR` gives.
+- Parsing lines, which reason an `ERR` gives, and whether an ended session is told `BYE replaced` or
+  `BYE too_slow`.
 - That the timer wakes on time, and that a connection is woken when it has output.
 - That a connection which ends is signed out, and the listener's own goodbyes, such as `BYE idle`.
-- That slow, flooding and idle clients hold nobody up, and when they're dropped.
+- That slow, flooding and idle clients hold nobody up, that memory suffices for a crowd of them, and
+  the 60-second limits.
 - That wrong tokens are refused and limited, and that no token is logged or sent to a source.
 - The default timeouts, and that bad settings are refused.
 
