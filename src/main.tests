@@ -2,7 +2,8 @@
 import net
 import tasks
 import server/scenarios {
-  checkpoint, close, kill, move_clock, send_sigterm, start, wait, write_bytes,
+  HostProcess, becomes_true, checkpoint, close, kill, move_clock, send_sigterm, start,
+  start_command, wait, write_bytes,
 }
 
 const names: List<Text> = ["automation", "north", "south", "east"]
@@ -14,9 +15,18 @@ fn server_settings() -> List<Text> {
   ["--listen", "127.0.0.1:8090", "TOKENS={pairs.join(",")}"]
 }
 
+// Starts the server, and waits until it says that clients can sign in.
+fn start_and_wait(settings: [Text] = []) {
+  since = checkpoint()
+  start(settings)
+  expect becomes_true(10s, () => since.output() == "listening on 127.0.0.1:8090\n")
+}
+
 fn with_server(options: [Text] = [], scenario: fn()) {
-  settings = server_settings() + options
-  scenarios.run(main, settings: settings.map(setting => setting[..]), scenario)
+  scenarios.run(main, autostart: false, () => {
+    start_and_wait(server_settings() + options)
+    scenario()
+  })
 }
 
 // Sends text on the named connection, and returns the lines that arrive. That takes 100 ms.
@@ -242,10 +252,57 @@ test "a restart puts automation on air, and makes earlier messages stale" with s
   with_sources(script => {
     script.run("north", "TAKE #0")
     kill()
-    start([])
+    start_and_wait()
     close("north")
     expect sign_in("north")[0].ends_with(" automation start")
     script.refused("north", "TAKE #0", "stale")
+  })
+}
+
+test "a restarted server signs nobody in for one heartbeat timeout" with scenarios {
+  with_sources(options: ["--heartbeat-timeout=2s"], script => {
+    script.run("north", "TAKE #0")
+    script.run("north", "HEARTBEAT #1")
+    send_sigterm()
+    since = checkpoint()
+    start([])
+
+    wait(1s)
+    expect_goodbye("right", "HELLO {token("south")}\n", "starting")
+    expect_goodbye("wrong", "HELLO 7351\n", "starting")
+    wait(Duration.from_ms(since.at + 1990 - checkpoint().at))
+    expect since.output() == ""
+    wait(100ms)
+    expect since.output() == "listening on 127.0.0.1:8090\n"
+
+    close("south")
+    greeting = sign_in("south")
+    restarted = Script { first_turn: turn_in(greeting[0]) }
+    expect restarted.shorten(greeting) == ["LIVE #0 automation start", "OK south"]
+    expect restarted.send("south", "TAKE #0") == ["LIVE #1 south takeover", "OK"]
+  })
+}
+
+// Starts a server that can be sent a signal, or run beside another.
+fn launch(heartbeat_timeout: Duration) -> HostProcess {
+  tokens = names.map(name => "{name}:{token(name)}").join(",")
+  start_command("TOKENS={tokens} --listen 127.0.0.1:8090 --heartbeat-timeout {heartbeat_timeout}")
+}
+
+// Signs north in and puts it on air, and returns its turn.
+fn put_north_on_air(server: HostProcess) -> Int {
+  expect becomes_true(10s, () => server.stdout() != "")
+  turn_in(send("north", "TAKE {turn_in(sign_in("north")[0])}")[0])
+}
+
+test "a server that has given up its port confirms no heartbeat" with scenarios {
+  scenarios.run(main, autostart: false, () => {
+    server = launch(5s)
+    turn = put_north_on_air(server)
+    expect send_text("north", "HEARTB") == []  // A shutdown waits for the rest of a line.
+    server.signal(:term)
+    wait(1s)
+    expect_goodbye("north", "EAT {turn}\n", "shutdown")
   })
 }
 
@@ -255,7 +312,7 @@ test "runs start at turns that are far apart" with scenarios {
     for run in 0..20 {
       first_turns.push(turn_in(send("run {run}", "HELLO {token("north")}")[0]))
       kill()
-      start([])
+      start_and_wait()
     }
 
     first_turns.sort()
