@@ -3,7 +3,7 @@ import net
 import tasks
 import server/scenarios {
   HostProcess, becomes_true, checkpoint, close, kill, move_clock, send_sigterm, start,
-  start_command, wait, write_bytes,
+  start_command, wait, write_bytes, write_bytes_until,
 }
 
 const names: List<Text> = ["automation", "north", "south", "east"]
@@ -304,6 +304,66 @@ test "a server that has given up its port confirms no heartbeat" with scenarios 
     wait(1s)
     expect_goodbye("north", "EAT {turn}\n", "shutdown")
   })
+}
+
+type Millis = Int where 1 <= it <= 4000
+type Stop = kill | terminate | interrupt
+type Activity = keeping_up | partway_through_a_line | behind_with_reading
+
+// North follows README.md: it's on air for a timeout from sending a heartbeat that gets an OK.
+// It sends one just before the old run is stopped, and another some time after.
+test "however the server is restarted, a studio is off air before anyone is told who is live" (
+  extra_timeout: Millis,
+  stop: Stop,
+  activity: Activity,
+  downtime: Millis,
+  heartbeat_delay: Millis,
+) with scenarios {
+  scenarios.run(main, autostart: false, () => {
+    timeout_ms = 500 + extra_timeout
+    earlier = launch(timeout_ms * 1ms)
+    heartbeat = "HEARTBEAT {put_north_on_air(earlier)}\n"
+    var on_air_until = checkpoint().at + timeout_ms
+    expect send_text("north", heartbeat) == ["OK"]
+
+    sent_early = if activity is :partway_through_a_line { 1 } else { 0 }
+    backlog = if activity is :behind_with_reading { "STATUS\n".repeat(5000) } else { "" }
+    early = write_bytes_until("north", backlog + heartbeat[..sent_early], 100ms, _ => true)
+    earlier.signal(match stop {
+      :kill => :kill
+      :terminate => :term
+      :interrupt => :int
+    })
+
+    (_, told_at) = tasks.all(
+      () => {
+        wait(heartbeat_delay * 1ms)
+        sent_at = checkpoint().at
+        late = write_bytes("north", heartbeat[sent_early..], 100ms)
+        replies = concat([early.bytes(), late.bytes()]).utf8_lossy()
+        if replies.count("OK\n") > backlog.count("\n") { on_air_until = sent_at + timeout_ms }
+      },
+      () => {
+        wait(10ms + downtime * 1ms)  // The earlier run needs a moment to free its port.
+        _ = launch(timeout_ms * 1ms)
+        first_sign_in_within(timeout_ms * 1ms + 300ms)
+      },
+    )
+    expect told_at is some(time) and time >= on_air_until
+  })
+}
+
+// Keeps trying to sign south in, and returns the time of the first try that's told who is live.
+fn first_sign_in_within(time: Duration) -> Int? {
+  deadline = checkpoint().at + time.ms()
+  while checkpoint().at < deadline {
+    tried_at = checkpoint().at
+    if sign_in("south").any(line => line.starts_with("LIVE ")) { return tried_at }
+    close("south")
+    wait(50ms)
+  }
+
+  none
 }
 
 test "runs start at turns that are far apart" with scenarios {
