@@ -1,11 +1,6 @@
 # Notes
 
 ## Open questions
-- **Should a restart keep a studio on air?** The spec doesn't mention restarts. Nothing is saved, so
-  the server always starts with automation live, and a studio that was on air has to take it again.
-  A studio that hasn't reconnected yet may stay on air by itself for one heartbeat timeout, while
-  another source is already live. To close that gap, the server could save the turn, or wait that
-  long before it listens.
 - **Should automation be able to refuse a takeover?** It isn't asked, so that a presenter can still
   get on air when automation has crashed or hung. But while an offer from automation stands, `TAKE`
   gets `busy`, even if automation has since crashed. By default that lasts up to 90 seconds, unless
@@ -25,6 +20,8 @@
    other old message.
 6. Nobody can speak for a source without its token.
 7. A slow or broken client doesn't hold up the others, or the fallback to automation.
+8. A studio that follows README.md is off the air before a restarted server, with the same heartbeat
+   timeout, tells anyone who is live.
 
 ## Other rules
 - A message that the server reads exactly at its deadline is late.
@@ -36,6 +33,8 @@
 - A handover is canceled when the studio that was offered the air is signed out, or signs in again.
 - After 30 wrong tokens, a public address gets `BYE try_later`, with one more try every 2 seconds.
   Local and private addresses aren't limited, and nor is a token of 16 bytes or more.
+- A first line that ends after the wait at the start is answered as usual, even if its connection
+  was made during the wait. A client can still get `BYE idle`, `full` or `shutdown` during the wait.
 - A connection is closed after 60 seconds of silence, unless it has signed in.
 - A client is signed out as soon as over 64 KB of output is waiting for it. That output is dropped,
   and `BYE too_slow` follows whatever was already on its way.

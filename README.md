@@ -19,6 +19,12 @@ to fit in the `HELLO` line.
 | `--accept-timeout` | `30s` | an offer may wait to be accepted |
 | `--release-timeout` | `60s` | an accepted offer may wait to be released |
 
+At every start, the server takes its port, and then waits for one heartbeat timeout before it signs
+anyone in. By then, a studio that was live under an earlier run has gone quiet. It prints
+`listening on` when the wait is over. Nothing is saved, so a restart means a moment of silence, then
+automation is live, and a studio that was on air has to take it again. A restart with a shorter
+heartbeat timeout waits only for the shorter one, so a studio may still be on air after that.
+
 ## The protocol
 Each spell on air is a **turn**, with its own number. Commands name the turn that they're about, so
 a late one can't act on a later turn. An offer has the number of the turn that it would start.
@@ -79,9 +85,10 @@ Everyone who is signed in gets these notices, in the same order:
 | `busy` | A handover is under way. |
 | `not_accepted`, `already_accepted` | The step is out of order. |
 
-If it can, the server sends `BYE reason` before it closes a connection. The reason is `hello_first`,
-`bad_token`, `try_later` (too many wrong tokens), `replaced`, `too_long`, `too_slow`, `idle`, `full`
-or `shutdown`.
+If it can, the server sends `BYE reason` before it closes a connection. The reason is `starting`,
+`hello_first`, `bad_token`, `try_later` (too many wrong tokens), `replaced`, `too_long`, `too_slow`,
+`idle`, `full` or `shutdown`. During the wait at the start, any first line gets `BYE starting`, and
+that doesn't count as a wrong token. The client should connect and try again, say a second later.
 
 A studio should send a heartbeat as soon as a `LIVE` notice names it, and then every second, and it
 has to keep reading the replies. That notice may have been held up on the way, and a studio that's
@@ -108,7 +115,8 @@ quiet by itself once the heartbeat timeout has passed since it sent the last one
 
 **Who may act, and who is told** (src/station.stet and src/talk.stet)
 - A connection is signed in only under the name that the token check returned. Until then, all that
-  its handler sends is `BYE` with `hello_first`, `bad_token` or `try_later`, whichever applies.
+  its handler sends is `BYE` with `starting`, `hello_first`, `bad_token` or `try_later`, whichever
+  applies.
 - A command is only ever carried out as the source that signed in on its connection.
 - A session that was replaced, was too slow or has ended can change nothing, and never comes back.
 - Every notice is added to the outbox of everyone who is signed in, once, in the same order and in
@@ -118,7 +126,9 @@ quiet by itself once the heartbeat timeout has passed since it sent the last one
   handover to a studio that isn't signed in.
 - A connection passes each outbox that it takes to the listener's `send`, once and in order.
 
-**Starting** (src/main.stet)
+**Starting** (src/main.stet and src/startup.stet)
+- No token is checked, and so nobody is signed in, until the server has slept for one heartbeat
+  timeout since it got its port.
 - Each timeout is the one that its option gives, and the first turn is drawn from 10^12 numbers. So
   it's very unlikely, though not impossible, that a number from before a restart is current again.
 
@@ -134,6 +144,8 @@ happens.
 - That slow, flooding and idle clients hold nobody up, that memory suffices for a crowd of them, and
   the 60-second limits.
 - That wrong tokens are refused and limited, and that no token is logged or sent to a source.
+- That a studio is off air before a restarted server tells anyone who is live, that the wait ends
+  with `listening on`, and that a signal or a port that's in use cuts it short.
 - The default timeouts, and that bad settings are refused.
 
 src/main.tests runs the whole server on a simulated network, src/model.tests compares it with a
@@ -147,4 +159,5 @@ and that the turn and session counters don't overflow.
 - **station.stet** holds the air and each client's outbox.
 - **protocol.stet** parses and words the lines.
 - **talk.stet** handles one connection, and **timer.stet** applies the deadlines.
-- **main.stet** reads the settings and starts the listener.
+- **main.stet** reads the settings and starts the listener, and **startup.stet** is the wait at the
+  start.

@@ -11,6 +11,7 @@ import server/config
 import server/listener
 import ./air { Air, Timeout, Timeouts }
 import ./protocol
+import ./startup { Startup }
 import ./station { Shared }
 import ./talk
 import ./timer
@@ -22,6 +23,9 @@ claim never uses station.Station.take_outbox except [talk.take_outbox]
 claim never uses talk.take_outbox except [talk.serve_session]
 claim never uses talk.serve_session except [talk.handle_connection]
 claim never uses Air.obey except [station.Station.answer]
+
+// Only the wait at the start can let clients in.
+claim never uses Startup.finish except [startup.wait]
 
 // Both of these are proved to apply the deadlines by the clock's own time.
 claim never uses station.Station.expire except [timer.run, station.Station.answer]
@@ -47,6 +51,12 @@ fn main() {
     }
   }
 
+  // The wait is one heartbeat timeout, and is begun by the listener, which has its port by then.
+  claim before startup.wait(time) {
+    any cli.read<Options> returned given { time == given.heartbeat_timeout }
+      and Startup.set_port called
+  }
+
   // The first turn is drawn from at least 10^12 numbers.
   claim before Air.new(first_turn: first) {
     any Random.below(count) returned drawn { count >= 1_000_000_000_000 and drawn == first }
@@ -60,15 +70,19 @@ fn main() {
     release: options.release_timeout,
   }
 
-  with Shared = station.new(Air(timeouts, first_turn(), Clock.monotonic())) {
+  with Shared = station.new(Air(timeouts, first_turn(), Clock.monotonic())),
+      Startup = startup.Progress() {
     has_listened = listener.serve(
       options.listen.host,
       options.listen.port,
       talk.options,
-      port => Console.line("listening on {options.listen.line_with_port(port)}"),
+      port => Startup.set_port(port),
       connection => talk.handle_connection(edit connection, tokens),
       talk.send_goodbye,
-      background: timer.run,
+      background: () => {
+        startup.wait(timeouts.heartbeat, options.listen)
+        timer.run()
+      },
     )
     if not has_listened { tasks.quit(1) }
   }

@@ -295,6 +295,67 @@ fn put_north_on_air(server: HostProcess) -> Int {
   turn_in(send("north", "TAKE {turn_in(sign_in("north")[0])}")[0])
 }
 
+test "during the wait, any first line gets the same goodbye" with scenarios {
+  scenarios.run(main, autostart: false, () => {
+    server = launch(5s)
+    wait(100ms)
+    for line in [
+      "",
+      "STATUS",
+      "HELLO {token("north")}\nSTATUS",
+      "x".repeat(2000),
+      "GET / HTTP/1.1",
+    ] {
+      expect_goodbye("{line.size} bytes", "{line}\r\n", "starting")
+    }
+
+    expect write_bytes("binary", [0xff, '\n'], 1s).bytes() == "BYE starting\n"
+
+    // What counts is when the line arrives, and not when the connection was made.
+    expect send_text("early", "HELLO ") == []
+    expect becomes_true(5s, () => server.stdout() != "")
+    expect send("early", token("north")).last() == "OK north"
+  })
+}
+
+test "a wrong token during the wait doesn't count as a guess" with scenarios {
+  with Net = PublicNet {} {
+    scenarios.run(main, autostart: false, () => {
+      _ = launch(2s)
+      wait(1s)
+      early = tasks.map_index(40, guess => send("early {guess}", "HELLO {guess}"))
+      expect early.all(reply => reply == ["BYE starting"])
+      wait(1s)
+      late = tasks.map_index(30, guess => send("late {guess}", "HELLO {guess}"))
+      expect late.all(reply => reply == ["BYE bad_token"])
+    })
+  }
+}
+
+test "neither a port that's in use nor a signal has to sit out the wait" with scenarios {
+  scenarios.run(main, autostart: false, () => {
+    first = launch(60s)
+    wait(1s)
+    expect launch(60s).wait_for_exit(1s) == 1
+    first.signal(each(:term, :int))
+    expect first.wait_for_exit(1s) == 0
+    expect first.stdout() == ""
+  })
+}
+
+test "a server that's stopped during the wait never says that it's listening" with scenarios {
+  scenarios.run(main, autostart: false, () => {
+    server = launch(2s)
+    wait(1.5s)
+    expect send_text("slow", "HEL") == []  // This makes the shutdown outlast the wait.
+    server.signal(:term)
+    expect server.wait_for_exit(1s) is none
+    expect_goodbye("slow", "LO {token("north")}\n", "starting")
+    expect server.wait_for_exit(5s) == 0
+    expect server.stdout() == ""
+  })
+}
+
 test "a server that has given up its port confirms no heartbeat" with scenarios {
   scenarios.run(main, autostart: false, () => {
     server = launch(5s)

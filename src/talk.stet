@@ -5,6 +5,7 @@ import server/auth_throttle
 import server/config
 import server/listener
 import ./protocol { max_line_size }
+import ./startup { Startup }
 import ./station { Outbox, Session, Shared }
 
 // A connection has no memory limit of its own, because a change that it makes copies everyone's
@@ -33,6 +34,9 @@ pub fn handle_connection(edit connection: listener.Connection, tokens: config.To
     last station.Station.sign_in returned given and session == given
   }
 
+  // No token is checked during the wait at the start, so none passes, and none counts as wrong.
+  claim before auth_throttle.verify_token_text { last Startup.is_over returned true }
+
   // A client whose token hasn't passed is only told why, in words that depend on nothing else.
   claim before listener.Connection.send(bytes: bytes) {
     if last auth_throttle.verify_token_text returned outcome {
@@ -41,8 +45,10 @@ pub fn handle_connection(edit connection: listener.Connection, tokens: config.To
         :invalid => bytes == "BYE bad_token\n"
         :try_later => bytes == "BYE try_later\n"
       }
-    } else {
+    } else if last Startup.is_over returned true {
       bytes == "BYE hello_first\n"
+    } else {
+      bytes == "BYE starting\n"
     }
   }
 
@@ -56,6 +62,7 @@ pub fn handle_connection(edit connection: listener.Connection, tokens: config.To
 
   connection.mark_idle()
   line = connection.read_line(max_line_size)
+  if not Startup.is_over() { return connection.send("BYE starting\n") }
   token = protocol.parse_hello(line) else return connection.send("BYE hello_first\n")
   match auth_throttle.verify_token_text(connection.socket, token, tokens) {
     :valid(name) => {
@@ -135,6 +142,8 @@ fn take_outbox(session: Session) -> Outbox {
 // The listener calls this whenever a connection ends, unless handle_connection returned normally.
 pub fn send_goodbye(socket: net.Conn, reason: listener.EndReason) {
   line = match reason {
+    // The listener keeps a first line from handle_connection if it's too long, or looks like HTTP.
+    :too_long | :closed if not Startup.is_over() => "BYE starting\n"
     :full => "BYE full\n"
     :idle => "BYE idle\n"
     :too_long => "BYE too_long\n"
