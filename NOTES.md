@@ -35,6 +35,7 @@
   Local and private addresses aren't limited, and nor is a token of 16 bytes or more.
 - A first line that ends after the wait at the start is answered as usual, even if its connection
   was made during the wait. A client can still get `BYE idle`, `full` or `shutdown` during the wait.
+- Once a shutdown has begun, a heartbeat gets `BYE shutdown` in place of a reply.
 - A connection is closed after 60 seconds of silence, unless it has signed in.
 - A client is signed out as soon as over 64 KB of output is waiting for it. That output is dropped,
   and `BYE too_slow` follows whatever was already on its way.

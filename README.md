@@ -124,6 +124,7 @@ quiet by itself once the heartbeat timeout has passed since it sent the last one
   own replies, one for each line, and a command's reply is `OK` just when it was carried out.
 - A client is signed out as too slow just when it has over 64 KB waiting, and there's never a
   handover to a studio that isn't signed in.
+- A heartbeat that's read after a shutdown has begun is never passed on, so it gets no `OK`.
 - A connection passes each outbox that it takes to the listener's `send`, once and in order.
 
 **Starting** (src/main.stet and src/startup.stet)

@@ -54,7 +54,7 @@ fn main() {
   // The wait is one heartbeat timeout, and is begun by the listener, which has its port by then.
   claim before startup.wait(time) {
     any cli.read<Options> returned given { time == given.heartbeat_timeout }
-      and Startup.set_port called
+      and startup.Progress.set_port called
   }
 
   // The first turn is drawn from at least 10^12 numbers.

@@ -85,6 +85,15 @@ fn serve_session(edit connection: listener.Connection, session: Session) {
       and now == time
   }
 
+  // A heartbeat is only answered if the server still had its port after reading it.
+  claim before station.Station.answer(request: request) {
+    if request is some(:command(:heartbeat(_))) {
+      after listener.Connection.read_line_or returned some(_) {
+        listener.is_stopping returned false
+      }
+    }
+  }
+
   // No line is passed over.
   claim before take_outbox {
     after listener.Connection.read_line_or returned some(_) { station.Station.answer called }
@@ -127,6 +136,13 @@ fn serve_session(edit connection: listener.Connection, session: Session) {
     ) else continue
 
     request = protocol.parse_request(line)
+
+    // A shutdown frees the port first, so an OK now could keep a studio on air past the next run's
+    // wait.
+    if request is some(:command(:heartbeat(_))) and listener.is_stopping() {
+      fail listener.EndReason.draining
+    }
+
     station.change((state, tx) => state.answer(edit tx, session, request, Clock.monotonic()))
   }
 }
