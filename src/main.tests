@@ -687,6 +687,65 @@ test "automation's offer holds off a takeover only until it lapses" with scenari
   })
 }
 
+test "a studio can take over when automation has crashed in a handover" with scenarios {
+  with_sources(script => {
+    script.run("automation", "OFFER #0 north")
+    script.run("north", "ACCEPT #1")
+    close("automation")
+    _ = receive("south")
+
+    notices: List<Text> = ["CANCELED #1 turn_ended", "LIVE #2 north takeover"]
+    expect script.send("north", "TAKE #0") == notices + ["OK"]
+    expect script.receive("south") == notices
+    expect script.send("north", "HEARTBEAT #1") == ["ERR stale"]
+    expect script.send("north", "HEARTBEAT #2") == ["OK"]
+  })
+}
+
+test "a takeover cancels automation's offer to another studio for good" with scenarios {
+  with_sources(script => {
+    script.run("automation", "OFFER #0 north")
+    for name in ["north", "south"] { _ = receive(name) }
+
+    notices: List<Text> = ["CANCELED #1 turn_ended", "LIVE #2 south takeover"]
+    expect script.send("south", "TAKE #0") == notices + ["OK"]
+    for name in ["automation", "north"] { expect script.receive(name) == notices }
+    expect script.send("north", "ACCEPT #1") == ["ERR stale"]
+    expect script.send("automation", "RELEASE #1") == ["ERR stale"]
+
+    for _ in 0..35 {
+      wait(1s)
+      expect script.send("south", "HEARTBEAT #2") == ["OK"]
+    }
+
+    for name in ["automation", "north"] { expect script.receive(name) == [] }
+  })
+}
+
+test "a refused takeover leaves automation's handover standing" with scenarios {
+  with_sources(script => {
+    script.run("automation", "OFFER #0 north")
+    script.run("north", "ACCEPT #1")
+    for name in ["automation", "south"] { _ = receive(name) }
+    expect script.send("south", "TAKE #1") == ["ERR stale"]
+    expect script.send("automation", "TAKE #0") == ["ERR not_a_studio"]
+    expect script.send("automation", "OFFER #0 south") == ["ERR busy"]
+    expect script.receive("north") == []
+    expect script.send("automation", "RELEASE #1") == ["LIVE #1 north handover", "OK"]
+  })
+}
+
+test "a studio's handover can't be cut short by a takeover" with scenarios {
+  with_sources(script => {
+    script.run("north", "TAKE #0")
+    script.run("north", "OFFER #1 south")
+    script.run("south", "ACCEPT #2")
+    expect script.send("south", "TAKE #1") == ["ERR studio_live"]
+    expect script.send("south", "STATUS")
+      == ["LIVE #1 north takeover", "OFFERED #2 south", "ACCEPTED #2 south", "OK"]
+  })
+}
+
 test "silence cancels a handover, and its acceptance is then worthless" with scenarios {
   with_sources(script => {
     script.run("north", "TAKE #0")
