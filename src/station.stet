@@ -281,6 +281,15 @@ pub fn Station.answer(
     @air.live == old @air.live
   }
 
+  // Nothing can keep a presenter off the air while automation is live, and no handover survives.
+  claim if not (old self).has_ended(session)
+      and session.name != "automation"
+      and old @air.live.source is :automation
+      and request == :command(:take_over(old @air.live.turn)) {
+    @air.live.source == sender
+      and if old @air.handover is some(handover) { @air.is_over(handover.turn) }
+  }
+
   // A message that comes too late can't save a turn or a handover, even if the timer hasn't run.
   claim if not (old self).has_ended(session) {
     if (old @air).is_heartbeat_late(now) { @air.is_over(old @air.live.turn) }
