@@ -1,10 +1,6 @@
 # Notes
 
 ## Open questions
-- **Should automation be able to refuse a takeover?** It isn't asked, so that a presenter can still
-  get on air when automation has crashed or hung. But while an offer from automation stands, `TAKE`
-  gets `busy`, even if automation has since crashed. By default that lasts up to 90 seconds, unless
-  the studio that was offered the air cancels. The alternative is for `TAKE` to cancel the offer.
 - **Should a short token be refused?** One under 16 bytes only gets a warning at startup. Wrong
   tokens from a private address aren't limited or logged, so a four-digit token can be guessed in
   about a second. The alternative is to refuse to start.
@@ -22,6 +18,8 @@
 7. A slow or broken client doesn't hold up the others, or the fallback to automation.
 8. A studio that follows README.md is off the air before a restarted server, with the same heartbeat
    timeout, tells anyone who is live.
+9. While automation is live, a signed-in studio can always take the air, and a handover that this
+   cancels can never be completed.
 
 ## Other rules
 - A message that the server reads exactly at its deadline is late.

@@ -58,7 +58,7 @@ Lines end with LF or CR LF, and have at most 1,024 bytes. Each command gets one 
 | `HELLO token` | anyone, as the first line | Signs in. The reply is `OK name`, after the status. |
 | `STATUS` | any source | Repeats the `LIVE` notice, and the notices of any unfinished handover. |
 | `HEARTBEAT turn` | the live source | Puts off the fallback. No other command does. Automation needn't send any. |
-| `TAKE turn` | a studio | Ends automation's turn and goes on air, unless a handover is under way. |
+| `TAKE turn` | a studio | Ends automation's turn and goes on air. That cancels any unfinished handover, and automation can't refuse it. |
 | `SIGNOFF turn` | the live studio | Gives the air back to automation. |
 | `OFFER turn studio` | the live source | Offers the air to a studio that's connected. |
 | `ACCEPT offer` | that studio | Accepts the offer. The air doesn't change hands yet. |
@@ -82,7 +82,7 @@ Everyone who is signed in gets these notices, in the same order:
 | `not_a_studio` | Automation can't take over, sign off or be offered the air. |
 | `studio_live` | `TAKE` only works while automation is live. |
 | `already_live`, `not_connected` | The offer is to the sender, or to a studio that isn't signed in. |
-| `busy` | A handover is under way. |
+| `busy` | The offer comes while another handover is under way. |
 | `not_accepted`, `already_accepted` | The step is out of order. |
 
 If it can, the server sends `BYE reason` before it closes a connection. The reason is `starting`,
@@ -99,6 +99,8 @@ quiet by itself once the heartbeat timeout has passed since it sent the last one
 **Who is on air** (src/air.stet, whose state has room for just one live source)
 - A studio goes on air only by taking over automation's current turn, or when the live source
   releases an offer that it made and that studio accepted.
+- While automation is live, a signed-in studio's `TAKE` of that turn always puts it on air, with a
+  new number. A handover that this cancels can never be completed.
 - No other source's command, no disconnection and no lapsed offer takes a studio off the air.
 - Once the live studio has been silent for the timeout, applying the deadlines puts automation on
   air and cancels any handover. Short of that, it cancels a handover if its time is up, and not

@@ -114,10 +114,7 @@ pub spec fn Air.allows(self, sender: Source, command: Command) -> Bool {
   is_accepted = @handover?.is_accepted == true
   match command {
     :heartbeat(turn) => turn == @live.turn and is_live
-    :take_over(turn) => turn == @live.turn
-      and sender is :studio(_)
-      and @live.source is :automation
-      and @handover is none
+    :take_over(turn) => turn == @live.turn and sender is :studio(_) and @live.source is :automation
     :sign_off(turn) => turn == @live.turn and is_live and sender is :studio(_)
     :offer(turn, to) =>
       turn == @live.turn and is_live and to is :studio(_) and to != sender and @handover is none
@@ -323,6 +320,9 @@ pub fn Air.obey(edit self, sender: Source, command: Command, now: MonotonicTime)
 
   claim if @live.turn != old @live.turn { @handover is none and @live.heard_at == now }
 
+  // A takeover starts a turn with a new number, and never the one that an offer had reserved.
+  claim if succeeds and command is :take_over(_) { @live.turn > old @last_turn }
+
   match command {
     :heartbeat(turn) => {
       @check_is_live(sender, turn)
@@ -333,7 +333,6 @@ pub fn Air.obey(edit self, sender: Source, command: Command, now: MonotonicTime)
       if turn != @live.turn { fail Refusal.stale }
       if sender is :automation { fail Refusal.not_a_studio }
       if @live.source is not :automation { fail Refusal.studio_live }
-      if @handover is not none { fail Refusal.busy }
       @cut_to(sender, :takeover, now)
     }
     :sign_off(turn) => {

@@ -677,12 +677,12 @@ test "an acceptance can bring the deadline forward" with scenarios {
   })
 }
 
-test "automation's offer holds off a takeover only until it lapses" with scenarios {
+test "an offer that lapses leaves automation on air" with scenarios {
   with_sources(script => {
     script.run("automation", "OFFER #0 north")
-    script.refused("south", "TAKE #0", "busy")
     wait(30s)
-    expect script.receive("south") == ["CANCELED #1 unanswered"]
+    expect script.receive("south") == ["OFFERED #1 north", "CANCELED #1 unanswered"]
+    expect script.send("south", "STATUS") == ["LIVE #0 automation start", "OK"]
     script.run("south", "TAKE #0")
   })
 }
@@ -815,5 +815,30 @@ test "when a release and a cancel cross, everyone hears the same outcome" with s
     expect releaser == [outcome, if was_released { "OK" } else { "ERR stale" }]
     expect canceler == [outcome, if was_released { "ERR stale" } else { "OK" }]
     expect script.receive("north") == [outcome]
+  })
+}
+
+test "when a release and a takeover cross, exactly one studio goes on air" with scenarios {
+  with_sources(script => {
+    script.run("automation", "OFFER #0 north")
+    script.run("north", "ACCEPT #1")
+    for name in ["automation", "south"] { _ = receive(name) }
+    (releaser, taker) = simulate(
+      only: [],
+      () => tasks.all(
+        () => script.send("automation", "RELEASE #1"),
+        () => script.send("south", "TAKE #0"),
+      ),
+    )
+    was_released = releaser.has("OK")
+    outcome: List<Text> = if was_released {
+      ["LIVE #1 north handover"]
+    } else {
+      ["CANCELED #1 turn_ended", "LIVE #2 south takeover"]
+    }
+
+    expect releaser == outcome + [if was_released { "OK" } else { "ERR stale" }]
+    expect taker == outcome + [if was_released { "ERR stale" } else { "OK" }]
+    expect script.receive("north") == outcome
   })
 }

@@ -80,7 +80,7 @@ fn Model.allows(self, sender: Name, verb: Verb, turn: Int, to: Name) -> Bool {
   is_offer = @offer != 0 and turn == @offer
   match verb {
     :heartbeat => is_own_turn
-    :take_over => turn == @turn and @live == :automation and sender != :automation and @offer == 0
+    :take_over => turn == @turn and @live == :automation and sender != :automation
     :signoff => is_own_turn and sender != :automation
     :offer => is_own_turn and @offer == 0 and to != :automation and to != sender and @unread.has(to)
     :accept => is_offer and sender == @offered_to and not @is_accepted
