@@ -10,10 +10,9 @@ const names: List<Text> = ["automation", "north", "south", "east"]
 
 fn token(name: Str) -> Text { "the-secret-token-of-{name}" }
 
-fn server_settings() -> List<Text> {
-  pairs = names.map(name => "{name}:{token(name)}")
-  ["--listen", "127.0.0.1:8090", "TOKENS={pairs.join(",")}"]
-}
+fn usual_tokens() -> Text { names.map(name => "{name}:{token(name)}").join(",") }
+
+fn server_settings() -> List<Text> { ["--listen", "127.0.0.1:8090", "TOKENS={usual_tokens()}"] }
 
 // Starts the server, and waits until it says that clients can sign in.
 fn start_and_wait(settings: [Text] = []) {
@@ -104,6 +103,40 @@ test "a client without a token is told nothing, and can do nothing" with scenari
     expect_goodbye("b", "HELLO \n", "bad_token")
     expect_goodbye("c", "STATUS\n", "hello_first")
     expect_goodbye("d", "x".repeat(2000), "too_long")
+  })
+}
+
+// The usual tokens, but for one source's.
+fn tokens_with(owner: Str, secret: Str) -> Text {
+  names.map(name => "{name}:{if name == owner { "{secret}" } else { token(name) }}").join(",")
+}
+
+// Expects the server to exit at once, and to say nothing but what the limits are.
+fn expect_token_refusal(server: HostProcess) {
+  expect server.wait_for_exit(100ms) == 2
+  expect server.stdout() == ""
+  expect server.stderr() == "error: each token in TOKENS has to have 16 to 1,018 bytes\n"
+}
+
+test "the server doesn't start with a token that's too short or too long" with scenarios {
+  secret = each("7351", "x".repeat(15), "x".repeat(1019), "é".repeat(510), "", "x".repeat(20_000))
+  tokens = tokens_with(each(names), secret)
+  scenarios.run(main, autostart: false, () => {
+    _ = launch(5s)  // This has the port, so a server that tried to take it would exit with 1.
+    wait(100ms)
+    expect_token_refusal(launch(5s, tokens))
+  })
+}
+
+test "the shortest and longest tokens sign in, with either line ending" with scenarios {
+  secret = each("x".repeat(16), "é".repeat(8), "x".repeat(1018), "é".repeat(509))
+  scenarios.run(main, autostart: false, () => {
+    _ = launch(1s, tokens_with("north", secret))
+    wait(1.1s)
+    expect send_text("lf", "HELLO {secret}\n").last() == "OK north"
+    expect send_text("crlf", "HELLO {secret}\r\n").last() == "OK north"
+    expect send_text("split", "HELLO {secret}\r") == []
+    expect send_text("split", "\n").last() == "OK north"
   })
 }
 
@@ -284,9 +317,8 @@ test "a restarted server signs nobody in for one heartbeat timeout" with scenari
 }
 
 // Starts a server that can be sent a signal, or run beside another.
-fn launch(heartbeat_timeout: Duration) -> HostProcess {
-  tokens = names.map(name => "{name}:{token(name)}").join(",")
-  start_command("TOKENS={tokens} --listen 127.0.0.1:8090 --heartbeat-timeout {heartbeat_timeout}")
+fn launch(heartbeat_timeout: Duration, tokens: Str = usual_tokens()) -> HostProcess {
+  start_command("TOKENS='{tokens}' --listen 127.0.0.1:8090 --heartbeat-timeout {heartbeat_timeout}")
 }
 
 // Signs north in and puts it on air, and returns its turn.

@@ -17,3 +17,5 @@ refuses TOKENS ''
 refuses automation north:north-secret-token
 refuses letters 'automation:automation-secret-token,studio one:north-secret-token'
 refuses heartbeat-timeout automation:automation-secret-token --heartbeat-timeout 0s
+refuses '16 to 1,018 bytes' automation:automation-secret-token,north:7351
+refuses '16 to 1,018 bytes' "automation:$(printf %01019d 0)"
