@@ -1,4 +1,5 @@
 // These tests run the real main on a simulated network and clock.
+import json
 import net
 import tasks
 import server/scenarios {
@@ -137,6 +138,58 @@ test "the shortest and longest tokens sign in, with either line ending" with sce
     expect send_text("crlf", "HELLO {secret}\r\n").last() == "OK north"
     expect send_text("split", "HELLO {secret}\r") == []
     expect send_text("split", "\n").last() == "OK north"
+  })
+}
+
+type Offset = Int where -2 <= it <= 2
+type AnySize = Int where 1 <= it <= 1100
+type TokenSize = near_shortest(Offset) | near_longest(Offset) | other(AnySize)
+type TokensForm = pairs | json | json_with_escapes
+type Position = Int where 0 <= it < 5
+
+// A token of just that many bytes, made of `piece` as far as that fits.
+fn token_of(size: TokenSize, piece: Str) -> Text {
+  byte_count = match size {
+    :near_shortest(offset) => 16 + offset
+    :near_longest(offset) => 1018 + offset
+    :other(count) => count
+  }
+
+  piece.repeat(byte_count / piece.size) + "x".repeat(byte_count % piece.size)
+}
+
+fn tokens_setting(entries: [(Text, Text)], form: TokensForm) -> Text {
+  if form is :pairs {
+    return entries.map(((name, secret)) => "{name}:{secret}").join(",")
+  }
+
+  members = entries.map(((name, secret)) => {
+    key = json.quote(secret)
+    escaped = if form is :json { key } else { key.replace("x", `\u0078`) }
+    "{escaped}: {json.quote(name)}"
+  })
+
+  " \{{members.join(", ")}}"
+}
+
+// One more token is put anywhere among the usual ones, for a source that already has one.
+test "however TOKENS is written, the server runs just when each token is safe and can sign in" (
+  size: TokenSize,
+  position: Position,
+  form: TokensForm,
+) with scenarios {
+  // Only the JSON form can hold a quote or a comma.
+  piece = each("x", "é", "a:b c", "📻", if form is :pairs { "\{}" } else { `","` })
+  secret = token_of(size, piece)
+  var entries = names.map(name => (copy name, token(name)))
+  entries.insert(position, ("north", secret))
+  scenarios.run(main, autostart: false, () => {
+    server = launch(1ms, tokens_setting(entries, form))
+    if not 16 <= secret.size <= 1018 { return expect_token_refusal(server) }
+    wait(100ms)
+    for index, entry in entries {
+      expect send("client {index}", "HELLO {entry.1}").last() == "OK {entry.0}"
+    }
   })
 }
 
