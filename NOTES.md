@@ -1,9 +1,7 @@
 # Notes
 
 ## Open questions
-- **Should a short token be refused?** One under 16 bytes only gets a warning at startup. Wrong
-  tokens from a private address aren't limited or logged, so a four-digit token can be guessed in
-  about a second. The alternative is to refuse to start.
+None.
 
 ## Rules that must always hold
 1. Exactly one source is live at every moment, and everyone is told of each switch, in the same order.
@@ -20,6 +18,7 @@
    timeout, tells anyone who is live.
 9. While automation is live, a signed-in studio can always take the air, and a handover that this
    cancels can never be completed.
+10. The server never runs with a token of under 16 bytes or over 1,018.
 
 ## Other rules
 - A message that the server reads exactly at its deadline is late.

@@ -10,8 +10,8 @@ Build it with `stet build`. Give each source a name and a secret token, and name
     tmp/main --listen 127.0.0.1:9000
 
 Real tokens should be random, as from `openssl rand -hex 16`. Nothing is encrypted, so keep the
-server on a network that you trust. A name is 1 to 64 letters, digits, `-` or `_`, and a token has
-to fit in the `HELLO` line.
+server on a network that you trust. A name is 1 to 64 letters, digits, `-` or `_`, and a token is 16
+to 1,018 bytes. With any other, the server exits with code 2 before it takes its port.
 
 | Option | Default | How long |
 |-|-|-|
@@ -149,7 +149,7 @@ happens.
 - That wrong tokens are refused and limited, and that no token is logged or sent to a source.
 - That a studio is off air before a restarted server tells anyone who is live, that the wait ends
   with `listening on`, and that a signal or a port that's in use cuts it short.
-- The default timeouts, and that bad settings are refused.
+- The default timeouts, and that bad settings are refused, including a token of the wrong size.
 
 src/main.tests runs the whole server on a simulated network, src/model.tests compares it with a
 plain model on generated sessions, and test/ runs the built program under load.

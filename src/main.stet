@@ -4,7 +4,9 @@
 must only panic explicitly
 
 import cli
+import json
 import net
+import settings
 import shared_state
 import tasks
 import server/config
@@ -92,6 +94,11 @@ fn main() {
 fn first_turn() -> Int { Random.below(1_000_000_000_000) }
 
 fn read_tokens() -> config.Tokens {
+  if settings.secret("TOKENS") is some(setting)
+      and not token_sizes(setting.expose()).all(protocol.is_token_size) {
+    fail config.exit_error(2, "each token in TOKENS has to have 16 to 1,018 bytes")
+  }
+
   tokens = config.tokens_from_env("TOKENS")
   if not tokens.names().all(protocol.is_name) {
     fail config.exit_error(2, "a name in TOKENS has to be 1 to 64 letters, digits, - or _")
@@ -100,4 +107,18 @@ fn read_tokens() -> config.Tokens {
   // Otherwise a misspelled automation system would sign in as a studio.
   if not tokens.has("automation") { fail config.exit_error(2, "TOKENS has no `automation`") }
   tokens
+}
+
+// `config.Tokens` keeps only hashes, so this reads both of the forms that `tokens_from_env` takes:
+// name:token pairs, and a JSON object whose keys are tokens. That call refuses a pair with no
+// colon.
+fn token_sizes(setting: Str) -> List<Int> {
+  if not setting.trim_start().starts_with("\{") {
+    return setting.split(',').filter_map(pair => pair.cut(':').1?.size)
+  }
+
+  json.parse(setting).root().entries().map(member => member.name.size) catch _ {
+    // The parser's own message could show a token.
+    fail config.exit_error(2, "TOKENS isn't valid JSON, or has a token twice")
+  }
 }

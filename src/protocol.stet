@@ -3,6 +3,8 @@ import ./air { Command, Notice, Source, Turn }
 
 pub const max_line_size = 1024
 const max_name_size = 64
+const min_token_size = 16  // A shorter one could be guessed.
+const max_token_size = max_line_size - "HELLO ".size
 
 pub type Request = status | command(Command)
 
@@ -10,6 +12,12 @@ pub type Request = status | command(Command)
 pub fn is_name(text: Str) -> Bool {
   1 <= text.size <= max_name_size
     and text.bytes.all(byte => byte is 'a'..='z' | 'A'..='Z' | '0'..='9' | '-' | '_')
+}
+
+pub fn is_token_size(size: Int) -> Bool {
+  claim result == (16 <= size <= 1018)
+
+  min_token_size <= size <= max_token_size
 }
 
 // Returns the token from a connection's first line.

@@ -1,5 +1,5 @@
 #!/bin/sh
-# The built server refuses to start with a bad setting, and says which.
+# The built server refuses to start with a bad setting, and says which, but shows no token.
 set -e
 
 # Usage: refuses WORD TOKENS [OPTION…]
@@ -11,6 +11,7 @@ refuses() {
   cat errors
   test "$code" = 2
   grep -q -e "$word" errors
+  if grep -q -e secret-token -e 7351 -e 0000 errors; then exit 1; fi
 }
 
 refuses TOKENS ''
@@ -19,3 +20,6 @@ refuses letters 'automation:automation-secret-token,studio one:north-secret-toke
 refuses heartbeat-timeout automation:automation-secret-token --heartbeat-timeout 0s
 refuses '16 to 1,018 bytes' automation:automation-secret-token,north:7351
 refuses '16 to 1,018 bytes' "automation:$(printf %01019d 0)"
+refuses '16 to 1,018 bytes' '{"automation-secret-token": "automation", "7351": "north"}'
+refuses JSON '{"automation-secret-token": "automation", "7351": "north"'
+refuses pairs automation:automation-secret-token,7351
