@@ -23,7 +23,8 @@ At every start, the server takes its port, and then waits for one heartbeat time
 anyone in. By then, a studio that was live under an earlier run has gone quiet. It prints
 `listening on` when the wait is over. Nothing is saved, so a restart means a moment of silence, then
 automation is live, and a studio that was on air has to take it again. A restart with a shorter
-heartbeat timeout waits only for the shorter one, so a studio may still be on air after that.
+heartbeat timeout waits only for the shorter one, so a studio may still be on air after that. If
+you change the port, stop the earlier run first.
 
 ## The protocol
 Each spell on air is a **turn**, with its own number. Commands name the turn that they're about, so
@@ -131,7 +132,7 @@ quiet by itself once the heartbeat timeout has passed since it sent the last one
 
 **Starting** (src/main.stet and src/startup.stet)
 - No token is checked, and so nobody is signed in, until the server has slept for one heartbeat
-  timeout since it got its port.
+  timeout. That it has its port by the start of that sleep is only tested.
 - Each timeout is the one that its option gives, and the first turn is drawn from 10^12 numbers. So
   it's very unlikely, though not impossible, that a number from before a restart is current again.
 
@@ -148,14 +149,14 @@ happens.
   the 60-second limits.
 - That wrong tokens are refused and limited, and that no token is logged or sent to a source.
 - That a studio is off air before a restarted server tells anyone who is live, that the wait ends
-  with `listening on`, and that a signal or a port that's in use cuts it short.
+  with `listening on`, and that a signal or a port that's in use ends the program without waiting.
 - The default timeouts, and that bad settings are refused, including a token of the wrong size.
 
 src/main.tests runs the whole server on a simulated network, src/model.tests compares it with a
 plain model on generated sessions, and test/ runs the built program under load.
 
-Two things are checked at run time, and would panic: that a client's row exists when it's looked up,
-and that the turn and session counters don't overflow.
+Three things are checked at run time, and would panic: that a client's row exists when it's looked
+up, that the turn and session counters don't overflow, and that the port is known after the wait.
 
 ## The source
 - **air.stet** decides who is on air.

@@ -53,7 +53,7 @@ fn main() {
     }
   }
 
-  // The wait is one heartbeat timeout, and is begun by the listener, which has its port by then.
+  // The wait is one heartbeat timeout, and doesn't begin until a port has been reported.
   claim before startup.wait(time) {
     any cli.read<Options> returned given { time == given.heartbeat_timeout }
       and startup.Progress.set_port called

@@ -6,6 +6,7 @@ import server/listener
 pub shared port Startup = Progress { set_port, port, finish, is_over }
 
 pub type Progress { bound_port: Int? = none, is_finished: Bool = false }
+  claim every method except [finish] { @is_finished == old @is_finished }
 
 pub fn Progress.new() -> Progress {
   claim not result.is_finished
@@ -13,11 +14,7 @@ pub fn Progress.new() -> Progress {
   Progress {}
 }
 
-fn Progress.set_port(edit self, port: Int) {
-  claim @is_finished == old @is_finished
-
-  @bound_port = port
-}
+fn Progress.set_port(edit self, port: Int) { @bound_port = port }
 
 fn Progress.port(self) -> Int? { @bound_port }
 
