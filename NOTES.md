@@ -8,24 +8,37 @@ None.
 2. Nobody takes the air from a studio that keeps up its heartbeats. Another studio gets it only
    after the live one offered, that studio accepted, and the live one released.
 3. An offer that goes unanswered, or is accepted but never released, leaves the current source on air.
-4. When the live studio's heartbeats stop for too long, automation goes on air, and any unfinished
-   handover is canceled.
+4. When the heartbeats of a live studio, or of a live system that `--playout` lists, stop for too
+   long, any unfinished handover is canceled, and the best other playout system that's up goes on
+   air. If there's none, `automation` does.
 5. A studio that lost the air can't get it back with a late heartbeat, an old acceptance or any
    other old message.
 6. Nobody can speak for a source without its token.
-7. A slow or broken client doesn't hold up the others, or the fallback to automation.
-8. A studio that follows README.md is off the air before a restarted server, with the same heartbeat
-   timeout, tells anyone who is live.
-9. While automation is live, a signed-in studio can always take the air, and a handover that this
-   cancels can never be completed.
+7. A slow or broken client doesn't hold up the others, or the fallback.
+8. A studio or a watched playout system that follows README.md is off the air before a restarted
+   server, with the same heartbeat timeout, tells anyone who is live.
+9. While a playout system is live, a signed-in studio can always take the air, and a handover that
+   this cancels can never be completed.
 10. The server never runs with a token of under 16 bytes or over 1,018.
+11. With `--playout`, no source stays live for a heartbeat timeout without a heartbeat of its own,
+    unless everyone has been told `DEADAIR` for that turn.
+12. While any playout system is up, there's no dead-air alarm, and the air never falls to one that's
+    down.
+13. No playout system takes the air from a source that keeps up its heartbeats and hasn't signed off.
 
 ## Other rules
 - A message that the server reads exactly at its deadline is late.
 - A new turn has a whole heartbeat timeout from its start.
-- Automation stays live whether or not it's connected, and is told the status when it signs in.
-- A live studio whose connection ends stays on air until its heartbeat is due. If it signs in again
-  by then, it carries on with the same turn, and any offer that it made still stands.
+- Without `--playout`, automation stays live whether or not it's connected, and is told the status
+  when it signs in.
+- A live studio or watched playout system whose connection ends stays on air until its heartbeat is
+  due. If it signs in again by then, it carries on with the same turn, and any offer that it made
+  still stands.
+- Going on air isn't a heartbeat. A standby that hangs just before its turn is `DOWN` one timeout
+  after its last heartbeat, and loses the air one timeout after the turn began.
+- Deadlines that have all passed by the time the server looks count as one moment.
+- Signing out the clients that a step left too far behind is a moment of its own. Its `DOWN` and
+  `CANCELED` notices follow that step's notices and reply.
 - A source has one connection. Signing in again ends the earlier one.
 - A handover is canceled when the studio that was offered the air is signed out, or signs in again.
 - After 30 wrong tokens, a public address gets `BYE try_later`, with one more try every 2 seconds.
