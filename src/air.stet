@@ -4,7 +4,9 @@
 // turn that it's about, so one that arrives late can't act on a later turn. An offer reserves the
 // number of the turn that it would start.
 
-pub type Source = automation | studio(Text)
+pub const automation = "automation"
+
+pub type Source = Text  // Its name in TOKENS.
 pub type Turn = Int
 pub type Timeout = Duration where it > 0s, "has to be more than zero"
 
@@ -63,7 +65,7 @@ pub type Air {
   claim @live.turn <= @last_turn
   claim if @handover is some(handover) {
     @live.turn < handover.turn <= @last_turn
-      and handover.to is :studio(_)
+      and @is_studio(handover.to)
       and handover.to != @live.source
   }
   // A turn that has ended, or whose offer was canceled, never comes back.
@@ -89,7 +91,7 @@ pub spec fn Air.is_over(self, turn: Turn) -> Bool {
 
 // The deadlines as README.md gives them. The code has its own tests, so a slip there is caught.
 pub spec fn Air.is_heartbeat_late(self, now: MonotonicTime) -> Bool {
-  @live.source is :studio(_) and now - @live.heard_at >= @timeouts.heartbeat
+  @is_studio(@live.source) and now - @live.heard_at >= @timeouts.heartbeat
 }
 
 pub spec fn Air.is_handover_late(self, now: MonotonicTime) -> Bool {
@@ -102,22 +104,22 @@ spec fn Air.lapse_reason(self, now: MonotonicTime) -> CancelReason {
   if @handover is some(handover) and handover.is_accepted { :unreleased } else { :unanswered }
 }
 
-spec fn Air.cancel_reason(self, sender: Source, command: Command) -> CancelReason {
+spec fn Air.cancel_reason(self, sender: Str, command: Command) -> CancelReason {
   if command is not :cancel(_) { return :turn_ended }
   if sender == @live.source { :withdrawn } else { :declined }
 }
 
 // Whether a command is in order, by README.md's table.
-pub spec fn Air.allows(self, sender: Source, command: Command) -> Bool {
+pub spec fn Air.allows(self, sender: Str, command: Command) -> Bool {
   is_live = sender == @live.source
   is_offered = @handover?.to == sender
   is_accepted = @handover?.is_accepted == true
   match command {
     :heartbeat(turn) => turn == @live.turn and is_live
-    :take_over(turn) => turn == @live.turn and sender is :studio(_) and @live.source is :automation
-    :sign_off(turn) => turn == @live.turn and is_live and sender is :studio(_)
+    :take_over(turn) => turn == @live.turn and @is_studio(sender) and not @is_studio(@live.source)
+    :sign_off(turn) => turn == @live.turn and is_live and @is_studio(sender)
     :offer(turn, to) =>
-      turn == @live.turn and is_live and to is :studio(_) and to != sender and @handover is none
+      turn == @live.turn and is_live and @is_studio(to) and to != sender and @handover is none
     :accept(turn) => turn == @handover?.turn and is_offered and not is_accepted
     :release(turn) => turn == @handover?.turn and is_live and is_accepted
     :cancel(turn) => turn == @handover?.turn and (is_live or is_offered)
@@ -128,7 +130,7 @@ pub spec fn Air.allows(self, sender: Source, command: Command) -> Bool {
 pub spec fn carries_out(
   before: Air,
   after: Air,
-  sender: Source,
+  sender: Str,
   command: Command,
   now: MonotonicTime,
 ) -> Bool {
@@ -136,7 +138,7 @@ pub spec fn carries_out(
     :heartbeat(_) =>
       after.live == Live { ..before.live, heard_at: now } and after.handover == before.handover
     :take_over(_) => after.has_just_switched(sender, :takeover, now)
-    :sign_off(_) => after.has_just_switched(:automation, :signoff, now)
+    :sign_off(_) => after.has_just_switched(automation, :signoff, now)
     :offer(_, to) => after.live == before.live
       and after.handover == Handover { turn: after.last_turn, to, is_accepted: false, since: now }
     :accept(turn) => after.live == before.live
@@ -148,7 +150,7 @@ pub spec fn carries_out(
   }
 }
 
-spec fn Air.has_just_switched(self, source: Source, cause: Cause, now: MonotonicTime) -> Bool {
+spec fn Air.has_just_switched(self, source: Str, cause: Cause, now: MonotonicTime) -> Bool {
   @live == Live { turn: @live.turn, source, cause, heard_at: now } and @handover is none
 }
 
@@ -193,11 +195,17 @@ spec fn news(before: Air, after: Air, reason: CancelReason) -> [Notice] {
 }
 
 pub fn Air.new(timeouts: Timeouts, first_turn: Turn, now: MonotonicTime) -> Air {
-  claim result.live.source is :automation and result.live.turn == first_turn
+  claim result.live.source == automation and result.live.turn == first_turn
   claim result.handover is none and result.timeouts == timeouts
 
-  live = Live { turn: first_turn, source: :automation, cause: :start, heard_at: now }
+  live = Live { turn: first_turn, source: automation, cause: :start, heard_at: now }
   Air { timeouts, live, last_turn: first_turn }
+}
+
+pub fn Air.is_studio(self, source: Str) -> Bool {
+  claim result == (source != "automation")
+
+  source != automation
 }
 
 // The notices that bring a newcomer up to date.
@@ -233,7 +241,7 @@ pub fn Air.next_deadline(self) -> MonotonicTime? {
   }
 
   lapses_at = @handover.map(handover => handover.since + @time_allowed(handover))
-  if @live.source is :automation { return lapses_at }
+  if not @is_studio(@live.source) { return lapses_at }
   silent_at = @live.heard_at + @timeouts.heartbeat
   min(silent_at, lapses_at else silent_at)
 }
@@ -249,7 +257,7 @@ pub fn Air.expire(edit self, now: MonotonicTime) -> List<Notice> {
   // Silence puts automation on air and cancels any handover. No other deadline changes who is live.
   // Otherwise a handover lapses when its time is up, and not before.
   claim if (old self).is_heartbeat_late(now) {
-    @live.source is :automation and @live.cause is :silence and @handover is none
+    @live.source == automation and @live.cause is :silence and @handover is none
   } else {
     @live == old @live
       and @handover == if (old self).is_handover_late(now) { none } else { old @handover }
@@ -261,13 +269,13 @@ pub fn Air.expire(edit self, now: MonotonicTime) -> List<Notice> {
   claim result == news(old self, self, (old self).lapse_reason(now))
   claim @history == old @history + result
 
-  if @is_silent(now) { return @cut_to(:automation, :silence, now) }
+  if @is_silent(now) { return @cut_to(automation, :silence, now) }
   if not @has_lapsed(now) { return [] }
   @cancel_handover(if @handover?.is_accepted == true { :unreleased } else { :unanswered })
 }
 
 // Carries out a command, and returns what everyone has to be told.
-pub fn Air.obey(edit self, sender: Source, command: Command, now: MonotonicTime) -> List<Notice>
+pub fn Air.obey(edit self, sender: Str, command: Command, now: MonotonicTime) -> List<Notice>
     fails Refusal {
   // `expire` has to come first, or a late message could slip in ahead of the timer.
   proved require not @is_overdue(now)
@@ -284,18 +292,18 @@ pub fn Air.obey(edit self, sender: Source, command: Command, now: MonotonicTime)
 
   // A message about a turn that is over is refused, and so is any from a studio that went silent.
   claim if (old self).is_over(turn_of(command)) { fails }
-  claim if old @live.source is :studio(_) { now - old @live.heard_at < @timeouts.heartbeat }
+  claim if @is_studio(old @live.source) { now - old @live.heard_at < @timeouts.heartbeat }
 
   // A studio loses the air only by its own command.
-  claim if old @live.source is :studio(_) and sender != old @live.source { @live == old @live }
+  claim if @is_studio(old @live.source) and sender != old @live.source { @live == old @live }
 
   // These are the only commands that change who is live, or put off the fallback.
   claim if @live != old @live {
     match command {
       :heartbeat(_) => sender == old @live.source and @live == Live { ..old @live, heard_at: now }
       :take_over(turn) =>
-        turn == old @live.turn and old @live.source is :automation and @live.source == sender
-      :sign_off(_) => sender == old @live.source and @live.source is :automation
+        turn == old @live.turn and not @is_studio(old @live.source) and @live.source == sender
+      :sign_off(_) => sender == old @live.source and @live.source == automation
       :release(turn) => sender == old @live.source
         and old @handover is some(handover)
         and handover.is_accepted
@@ -331,18 +339,18 @@ pub fn Air.obey(edit self, sender: Source, command: Command, now: MonotonicTime)
     }
     :take_over(turn) => {
       if turn != @live.turn { fail Refusal.stale }
-      if sender is :automation { fail Refusal.not_a_studio }
-      if @live.source is not :automation { fail Refusal.studio_live }
+      if not @is_studio(sender) { fail Refusal.not_a_studio }
+      if @is_studio(@live.source) { fail Refusal.studio_live }
       @cut_to(sender, :takeover, now)
     }
     :sign_off(turn) => {
       @check_is_live(sender, turn)
-      if sender is :automation { fail Refusal.not_a_studio }
-      @cut_to(:automation, :signoff, now)
+      if not @is_studio(sender) { fail Refusal.not_a_studio }
+      @cut_to(automation, :signoff, now)
     }
     :offer(turn, to) => {
       @check_is_live(sender, turn)
-      if to is :automation { fail Refusal.not_a_studio }
+      if not @is_studio(to) { fail Refusal.not_a_studio }
       if to == sender { fail Refusal.already_live }
       if @handover is not none { fail Refusal.busy }
       @last_turn += 1
@@ -374,7 +382,7 @@ pub fn Air.obey(edit self, sender: Source, command: Command, now: MonotonicTime)
 
 // Cancels any handover to a source whose connection has ended, since it may no longer be ready.
 // The live source stays on air, and can reconnect before its heartbeat is due.
-pub fn Air.disconnect(edit self, source: Source) -> List<Notice> {
+pub fn Air.disconnect(edit self, source: Str) -> List<Notice> {
   claim @live == old @live and reports_switch(result, @live, @live)
   claim @handover == if (old @handover)?.to == source { none } else { old @handover }
   claim result == news(old self, self, :disconnected)
@@ -385,7 +393,7 @@ pub fn Air.disconnect(edit self, source: Source) -> List<Notice> {
 
 // Automation is the last resort, so it's never taken off for silence.
 fn Air.is_silent(self, now: MonotonicTime) -> Bool {
-  @live.source is :studio(_) and now - @live.heard_at >= @timeouts.heartbeat
+  @is_studio(@live.source) and now - @live.heard_at >= @timeouts.heartbeat
 }
 
 fn Air.has_lapsed(self, now: MonotonicTime) -> Bool {
@@ -396,7 +404,7 @@ fn Air.time_allowed(self, handover: Handover) -> Duration {
   if handover.is_accepted { @timeouts.release } else { @timeouts.accept }
 }
 
-fn Air.check_is_live(self, sender: Source, turn: Turn) fails Refusal {
+fn Air.check_is_live(self, sender: Str, turn: Turn) fails Refusal {
   if turn != @live.turn { fail Refusal.stale }
   if sender != @live.source { fail Refusal.not_yours }
 }
@@ -406,7 +414,7 @@ fn Air.handover_for(self, turn: Turn) -> Handover fails Refusal {
 }
 
 // Puts a source on air without a handover, and cancels any that's unfinished.
-fn Air.cut_to(edit self, source: Source, cause: Cause, now: MonotonicTime) -> List<Notice> {
+fn Air.cut_to(edit self, source: Str, cause: Cause, now: MonotonicTime) -> List<Notice> {
   var notices = @cancel_handover(:turn_ended)
   @last_turn += 1
   @live = Live { turn: @last_turn, source, cause, heard_at: now }

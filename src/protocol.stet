@@ -1,5 +1,5 @@
 // The lines that clients send and receive.
-import ./air { Command, Notice, Source, Turn }
+import ./air { Command, Notice, Turn }
 
 pub const max_line_size = 1024
 const max_name_size = 64
@@ -23,28 +23,13 @@ pub fn is_token_size(size: Int) -> Bool {
 // Returns the token from a connection's first line.
 pub fn parse_hello(line: [u8]) -> Str? { (try line.utf8()).strip_prefix("HELLO ") }
 
-pub fn source_named(name: Str) -> Source {
-  // No two names mean the same source.
-  claim name_of(result) == name
-  claim (result is :automation) == (name == "automation")
-
-  if name == "automation" { :automation } else { :studio(name) }
-}
-
-fn name_of(source: Source) -> Text {
-  match source {
-    :automation => "automation"
-    :studio(name) => name
-  }
-}
-
 pub fn parse_request(line: [u8]) -> Request? {
   match (try line.utf8()).words().list() {
     ["STATUS"] => :status
     ["HEARTBEAT", turn] => :command(:heartbeat(try parse_turn(turn)))
     ["TAKE", turn] => :command(:take_over(try parse_turn(turn)))
     ["SIGNOFF", turn] => :command(:sign_off(try parse_turn(turn)))
-    ["OFFER", turn, name] => :command(:offer(try parse_turn(turn), source_named(name)))
+    ["OFFER", turn, name] => :command(:offer(try parse_turn(turn), name))
     ["ACCEPT", turn] => :command(:accept(try parse_turn(turn)))
     ["RELEASE", turn] => :command(:release(try parse_turn(turn)))
     ["CANCEL", turn] => :command(:cancel(try parse_turn(turn)))
@@ -62,12 +47,9 @@ pub spec fn wording(notices: [Notice]) -> [u8] {
 pub spec fn words_of(notice: Notice) -> [u8] {
   opaque
   match notice {
-    :live(turn, :automation, cause) => "LIVE {turn} automation {cause.name}"
-    :live(turn, :studio(name), cause) => "LIVE {turn} {name} {cause.name}"
-    :offered(turn, :automation) => "OFFERED {turn} automation"
-    :offered(turn, :studio(name)) => "OFFERED {turn} {name}"
-    :accepted(turn, :automation) => "ACCEPTED {turn} automation"
-    :accepted(turn, :studio(name)) => "ACCEPTED {turn} {name}"
+    :live(turn, source, cause) => "LIVE {turn} {source} {cause.name}"
+    :offered(turn, to) => "OFFERED {turn} {to}"
+    :accepted(turn, to) => "ACCEPTED {turn} {to}"
     :canceled(turn, reason) => "CANCELED {turn} {reason.name}"
   }
 }
@@ -76,9 +58,9 @@ pub fn notice_line(notice: Notice) -> Text {
   claim result == words_of(notice)
 
   match notice {
-    :live(turn, source, cause) => "LIVE {turn} {name_of(source)} {cause.name}"
-    :offered(turn, to) => "OFFERED {turn} {name_of(to)}"
-    :accepted(turn, to) => "ACCEPTED {turn} {name_of(to)}"
+    :live(turn, source, cause) => "LIVE {turn} {source} {cause.name}"
+    :offered(turn, to) => "OFFERED {turn} {to}"
+    :accepted(turn, to) => "ACCEPTED {turn} {to}"
     :canceled(turn, reason) => "CANCELED {turn} {reason.name}"
   }
 }

@@ -3,7 +3,7 @@
 import clock
 import shared_state { SharedState, Table, Tx, Visitor }
 import tasks
-import ./air { Air, Command, Notice, Refusal, Source, Turn }
+import ./air { Air, Command, Notice, Refusal, Turn }
 import ./protocol { Request }
 
 pub const max_outbox_size = 64 << 10  // A client that falls further behind is signed out.
@@ -46,7 +46,7 @@ pub type Station {
   }
   // So a studio hears of any handover to it, since there's none to one that isn't signed in.
   claim every name: Text {
-    if @air.handover?.to == protocol.source_named(name) { @clients.has(name) }
+    if @air.handover?.to == name { @clients.has(name) }
   }
   claim every method { (old @air.history).is_prefix_of(@air.history) }
   // Only a command or a deadline changes who is live.
@@ -75,12 +75,12 @@ spec fn keeps_sessions(before: Station, after: Station) -> Bool {
 }
 
 // Whether a command is in order. An offer also needs its studio to be signed in.
-spec fn Station.allows(self, sender: Source, command: Command) -> Bool {
+spec fn Station.allows(self, sender: Str, command: Command) -> Bool {
   @air.allows(sender, command) and not @offers_to_absent(command)
 }
 
 spec fn Station.offers_to_absent(self, command: Command) -> Bool {
-  command is :offer(_, :studio(to)) and @session_id(to) is none
+  command is :offer(_, to) and @air.is_studio(to) and @session_id(to) is none
 }
 
 // Whether just this text was added to a source's outbox, if it's signed in both before and after.
@@ -117,7 +117,7 @@ spec fn keeps_others(before: Station, after: Station, name: Str) -> Bool {
 
 // The live source is still on air, and only a handover to that source was canceled.
 spec fn disconnects(before: Air, after: Air, name: Str) -> Bool {
-  is_to_source = before.handover?.to == protocol.source_named(name)
+  is_to_source = before.handover?.to == name
   after.live == before.live and after.handover == if is_to_source { none } else { before.handover }
 }
 
@@ -239,7 +239,7 @@ fn Station.remove_client(edit self, edit tx: Tx, name: Str) {
   if not @clients.has(name) { return }
   @clients.remove(name)
   tx.log_after_commit("signed out: {name}")
-  notices = @air.disconnect(protocol.source_named(name))
+  notices = @air.disconnect(name)
   @announce(edit tx, notices)
 }
 
@@ -255,7 +255,7 @@ pub fn Station.answer(
   claim keeps_sessions(old self, self)
 
   // The air is only given the command that was sent, as the source that sent it.
-  spec sender = protocol.source_named(session.name)
+  spec sender = session.name
   claim before Air.obey(sender: source, command: command, now: time) {
     source == sender and request == :command(command) and time == now
   }
@@ -275,16 +275,16 @@ pub fn Station.answer(
   }
 
   // Whatever one source sends, it can't take the air from another that keeps up its heartbeats.
-  claim if old @air.live.source is :studio(name)
-      and name != session.name
+  claim if (old @air).is_studio(old @air.live.source)
+      and old @air.live.source != sender
       and not (old @air).is_heartbeat_late(now) {
     @air.live == old @air.live
   }
 
   // Nothing can keep a presenter off the air while automation is live, and no handover survives.
   claim if not (old self).has_ended(session)
-      and session.name != "automation"
-      and old @air.live.source is :automation
+      and (old @air).is_studio(sender)
+      and not (old @air).is_studio(old @air.live.source)
       and request == :command(:take_over(old @air.live.turn)) {
     @air.live.source == sender
       and if old @air.handover is some(handover) { @air.is_over(handover.turn) }
@@ -330,18 +330,21 @@ pub fn Station.answer(
 fn Station.obey(edit self, edit tx: Tx, name: Str, command: Command, now: MonotonicTime)
     fails Refusal {
   proved require not @air.is_overdue(now)
-  claim succeeds == (old self).allows(protocol.source_named(name), command)
+  claim succeeds == (old self).allows(name, command)
   claim if fails {
     identical(self, old self)
   } else {
-    air.carries_out(old @air, @air, protocol.source_named(name), command, now)
+    air.carries_out(old @air, @air, name, command, now)
   }
 
   claim keeps_sessions(old self, self)
   claim every other: Text { is_sent(old self, self, other, news(old self, self)) }
 
-  if command is :offer(_, :studio(to)) and not @clients.has(to) { fail Refusal.not_connected }
-  notices = @air.obey(protocol.source_named(name), command, now)
+  if command is :offer(_, to) and @air.is_studio(to) and not @clients.has(to) {
+    fail Refusal.not_connected
+  }
+
+  notices = @air.obey(name, command, now)
   @announce(edit tx, notices)
   tx.wake_all(air_changed)
 }
@@ -350,7 +353,7 @@ pub fn Station.expire(edit self, edit tx: Tx, now: MonotonicTime) {
   claim keeps_sessions(old self, self) and not @air.is_overdue(now)
   claim if not (old @air).is_overdue(now) { @air == old @air }
   claim if (old @air).is_heartbeat_late(now) {
-    @air.live.source is :automation and @air.handover is none
+    @air.live.source == air.automation and @air.handover is none
   } else {
     @air.live == old @air.live
   }

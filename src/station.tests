@@ -28,7 +28,7 @@ test "a line from a connection that was replaced is ignored" {
   replaced = station.sign_in(edit tx, "north")
   _ = station.sign_in(edit tx, "north")
   expect station.exchange(replaced, "TAKE 0", 0s) == "BYE replaced\n"
-  expect station.air.live.source == :automation
+  expect station.air.live.source == "automation"
 }
 
 test "a client that falls too far behind is dropped, and the others miss nothing" {
@@ -55,7 +55,7 @@ test "a studio that was dropped for falling behind can't take the air" {
   }
 
   expect station.exchange(slow, "TAKE 4000", 0s) == "BYE too_slow\n"
-  expect station.air.live.source == :automation
+  expect station.air.live.source == "automation"
 }
 
 test "a studio is dropped at one byte over 64 KB, and that cancels an offer to it" {
