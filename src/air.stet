@@ -3,6 +3,7 @@
 // Each spell on air is a *turn*, with a number that's never used again. Every command names the
 // turn that it's about, so one that arrives late can't act on a later turn. An offer reserves the
 // number of the turn that it would start.
+import ./playout { Playout }
 
 pub const automation = "automation"
 
@@ -18,7 +19,7 @@ pub data Timeouts {
 
 pub type Command =
   | heartbeat(Turn)                // The live source is still there.
-  | take_over(Turn)                // A studio ends automation's turn, and goes on air.
+  | take_over(Turn)                // A studio ends a playout system's turn, and goes on air.
   | sign_off(Turn)                 // The live studio gives the air back to automation.
   | offer(turn: Turn, to: Source)  // The live source offers to end its turn.
   | accept(Turn)                   // The studio agrees to the turn that it was offered.
@@ -57,6 +58,7 @@ pub data Handover { turn: Turn, to: Source, is_accepted: Bool, since: MonotonicT
 
 pub type Air {
   timeouts: Timeouts,
+  pub readonly playout: Playout,
   pub readonly live: Live,
   pub readonly handover: Handover? = none,
   last_turn: Turn,
@@ -79,7 +81,9 @@ pub type Air {
   claim every method {
     if @live.turn == old @live.turn { @live.source == old @live.source }
   }
-  claim every method { @timeouts == old @timeouts }
+  claim every method {
+    @timeouts == old @timeouts and @playout.names == old @playout.names
+  }
   // Every change goes into the history, which the station has to pass on to everyone.
   claim every pub method {
     any reason: CancelReason { @history == old @history + news(old self, self, reason) }
@@ -194,18 +198,24 @@ spec fn news(before: Air, after: Air, reason: CancelReason) -> [Notice] {
   notices
 }
 
-pub fn Air.new(timeouts: Timeouts, first_turn: Turn, now: MonotonicTime) -> Air {
+pub fn Air.new(
+  timeouts: Timeouts,
+  playout_names: [Text],
+  first_turn: Turn,
+  now: MonotonicTime,
+) -> Air {
   claim result.live.source == automation and result.live.turn == first_turn
   claim result.handover is none and result.timeouts == timeouts
+  claim result.playout.names == playout_names
 
   live = Live { turn: first_turn, source: automation, cause: :start, heard_at: now }
-  Air { timeouts, live, last_turn: first_turn }
+  Air { timeouts, playout: Playout(playout_names), live, last_turn: first_turn }
 }
 
 pub fn Air.is_studio(self, source: Str) -> Bool {
-  claim result == (source != "automation")
+  claim result == (source != "automation" and not @playout.names.has(source))
 
-  source != automation
+  source != automation and not @playout.names.has(source)
 }
 
 // The notices that bring a newcomer up to date.

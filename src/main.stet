@@ -36,10 +36,11 @@ claim never uses station.Station.expire except [timer.run, station.Station.answe
 claim never uses shared_state.change except [station.change, talk.take_outbox]
 
 data Options is cli.Cli {
-  listen: net.Address,              // where studios and automation connect
+  listen: net.Address,  // where studios and automation connect
   heartbeat_timeout: Timeout = 5s,  // how long the live studio may go without a heartbeat
-  accept_timeout: Timeout = 30s,    // how long an offer may wait to be accepted
-  release_timeout: Timeout = 60s,   // how long an accepted offer may wait to be released
+  accept_timeout: Timeout = 30s,  // how long an offer may wait to be accepted
+  release_timeout: Timeout = 60s,  // how long an accepted offer may wait to be released
+  playout: Text?,  // the playout systems to watch, best first, as in automation,spare
 }
 
 // The exit code is 2 for a bad option or setting, and 1 for any other failure.
@@ -66,13 +67,14 @@ fn main() {
 
   options = cli.read<Options>("airtime")
   tokens = read_tokens()
+  playout_names = read_playout(options.playout, tokens)
   timeouts = Timeouts {
     heartbeat: options.heartbeat_timeout,
     accept: options.accept_timeout,
     release: options.release_timeout,
   }
 
-  with Shared = station.new(Air(timeouts, first_turn(), Clock.monotonic())),
+  with Shared = station.new(Air(timeouts, playout_names, first_turn(), Clock.monotonic())),
       Startup = startup.Progress() {
     has_listened = listener.serve(
       options.listen.host,
@@ -107,6 +109,22 @@ fn read_tokens() -> config.Tokens {
   // Otherwise a misspelled automation system would sign in as a studio.
   if not tokens.has("automation") { fail config.exit_error(2, "TOKENS has no `automation`") }
   tokens
+}
+
+// The messages show no name, in case it's a token that was put in the wrong place.
+fn read_playout(option: Text?, tokens: config.Tokens) -> List<Text> {
+  list = option else return []
+  names = list.split(',').map(name => copy name)
+  if names.first() != air.automation {
+    fail config.exit_error(2, "--playout has to begin with `automation`")
+  }
+
+  if not names.all(name => tokens.has(name)) {
+    fail config.exit_error(2, "each name in --playout has to be in TOKENS")
+  }
+
+  if Set.of(names).size != names.size { fail config.exit_error(2, "--playout has a name twice") }
+  names
 }
 
 // `config.Tokens` keeps only hashes, so this reads both of the forms that `tokens_from_env` takes:

@@ -7,7 +7,7 @@ import server/scenarios {
   start_command, wait, write_bytes, write_bytes_until,
 }
 
-const names: List<Text> = ["automation", "north", "south", "east"]
+const names: List<Text> = ["automation", "north", "south", "east", "spare", "tape"]
 
 fn token(name: Str) -> Text { "the-secret-token-of-{name}" }
 
@@ -925,5 +925,40 @@ test "when a release and a takeover cross, exactly one studio goes on air" with 
     expect releaser == outcome + [if was_released { "OK" } else { "ERR stale" }]
     expect taker == outcome + [if was_released { "ERR stale" } else { "OK" }]
     expect script.receive("north") == outcome
+  })
+}
+
+const playout_options: List<Text> = ["--playout=automation,spare,tape", "--heartbeat-timeout=2s"]
+
+test "the server doesn't start with a bad list of playout systems" with scenarios {
+  list = each("spare,automation", "automation,spare,spare", "automation,nobody", "automation,", "")
+  scenarios.run(main, autostart: false, () => {
+    _ = launch(5s)  // This has the port, so a server that tried to take it would exit with 1.
+    wait(100ms)
+    server = start_command("TOKENS='{usual_tokens()}' --listen 127.0.0.1:8090 --playout '{list}'")
+    expect server.wait_for_exit(100ms) == 2
+    expect server.stderr().contains("--playout")
+  })
+}
+
+test "without --playout, automation isn't watched, and any other source is a studio"
+    with scenarios {
+  with_sources(options: ["--heartbeat-timeout=2s"], script => {
+    expect script.shorten(sign_in("spare")) == ["LIVE #0 automation start", "OK spare"]
+    expect script.send("automation", "HEARTBEAT #0") == ["OK"]
+    expect script.send("automation", "SIGNOFF #0") == ["ERR not_a_studio"]
+    wait(10s)
+    expect script.send("north", "STATUS") == ["LIVE #0 automation start", "OK"]
+    expect script.send("spare", "TAKE #0") == ["LIVE #1 spare takeover", "OK"]
+    script.refused("automation", "HEARTBEAT #1", "not_yours")
+  })
+}
+
+test "a playout system isn't a studio, whether or not it's connected" with scenarios {
+  with_sources(options: playout_options, script => {
+    _ = sign_in("spare")
+    expect script.send("spare", "TAKE #0") == ["ERR not_a_studio"]
+    expect script.send("automation", "OFFER #0 spare") == ["ERR not_a_studio"]
+    expect script.send("automation", "OFFER #0 tape") == ["ERR not_a_studio"]
   })
 }

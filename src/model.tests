@@ -131,7 +131,7 @@ fn Pair.new() -> Pair {
     release: release_seconds * 1s,
   }
 
-  Pair { station: Station(Air(timeouts, 0, now)), now }
+  Pair { station: Station(Air(timeouts, [], 0, now)), now }
 }
 
 fn Pair.connect(edit self, name: Name) {

@@ -3,7 +3,7 @@ import ./air { Timeouts }
 const start = MonotonicTime.distant_past()
 
 fn new_station() -> Station {
-  Station { air: Air(Timeouts { heartbeat: 5s, accept: 3s, release: 2s }, 0, start) }
+  Station { air: Air(Timeouts { heartbeat: 5s, accept: 3s, release: 2s }, [], 0, start) }
 }
 
 // Handles a line at the given time since the start, and returns all that its sender is sent.

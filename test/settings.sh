@@ -23,3 +23,6 @@ refuses '16 to 1,018 bytes' "automation:$(printf %01019d 0)"
 refuses '16 to 1,018 bytes' '{"automation-secret-token": "automation", "7351": "north"}'
 refuses JSON '{"automation-secret-token": "automation", "7351": "north"'
 refuses pairs automation:automation-secret-token,7351
+refuses 'begin with' automation:automation-secret-token --playout ''
+refuses 'in TOKENS' automation:automation-secret-token --playout automation,automation-secret-token
+refuses twice automation:automation-secret-token --playout automation,automation
