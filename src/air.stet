@@ -12,13 +12,13 @@ pub type Turn = Int
 pub type Timeout = Duration where it > 0s, "has to be more than zero"
 
 pub data Timeouts {
-  heartbeat: Timeout,  // How long the live studio may go without a heartbeat.
+  heartbeat: Timeout,  // How long a source may go without a heartbeat.
   accept: Timeout,     // How long an offer may wait to be accepted.
   release: Timeout,    // How long an accepted offer may wait to be released.
 }
 
 pub type Command =
-  | heartbeat(Turn)                // The live source is still there.
+  | heartbeat(Turn)                // The live source, or a playout system, is still there.
   | take_over(Turn)                // A studio ends a playout system's turn, and goes on air.
   | sign_off(Turn)                 // The live studio gives the air back to automation.
   | offer(turn: Turn, to: Source)  // The live source offers to end its turn.
@@ -38,6 +38,8 @@ pub type Notice =
   | offered(turn: Turn, to: Source)
   | accepted(turn: Turn, to: Source)
   | canceled(turn: Turn, reason: CancelReason)
+  | up(Source)
+  | down(Source)
 
 pub type Refusal =
   | stale
@@ -119,7 +121,7 @@ pub spec fn Air.allows(self, sender: Str, command: Command) -> Bool {
   is_offered = @handover?.to == sender
   is_accepted = @handover?.is_accepted == true
   match command {
-    :heartbeat(turn) => turn == @live.turn and is_live
+    :heartbeat(turn) => turn == @live.turn and (is_live or @playout.names.has(sender))
     :take_over(turn) => turn == @live.turn and @is_studio(sender) and not @is_studio(@live.source)
     :sign_off(turn) => turn == @live.turn and is_live and @is_studio(sender)
     :offer(turn, to) =>
@@ -138,7 +140,15 @@ pub spec fn carries_out(
   command: Command,
   now: MonotonicTime,
 ) -> Bool {
-  match command {
+  is_playout_right = if command is :heartbeat(_) {
+    playout.records(before.playout, after.playout, sender, now)
+  } else {
+    after.playout == before.playout
+  }
+
+  is_playout_right and match command {
+    :heartbeat(_) if sender != before.live.source =>
+      after.live == before.live and after.handover == before.handover
     :heartbeat(_) =>
       after.live == Live { ..before.live, heard_at: now } and after.handover == before.handover
     :take_over(_) => after.has_just_switched(sender, :takeover, now)
@@ -172,10 +182,14 @@ spec fn reports_switch(notices: [Notice], before: Live, after: Live) -> Bool {
   switches.size == 1 and switches[0] == :live(after.turn, after.source, after.cause)
 }
 
-// All that there is to tell of one step, in order: a handover that ended without a switch, a
-// switch, and a handover that began or was accepted. `reason` is why the handover ended, if one
-// did.
+// All that there is to tell of one step. `reason` is why a handover ended, if one did.
 spec fn news(before: Air, after: Air, reason: CancelReason) -> [Notice] {
+  playout.changes(before.playout, after.playout) + turn_news(before, after, reason)
+}
+
+// In order: a handover that ended without a switch, a switch, and a handover that began or was
+// accepted.
+spec fn turn_news(before: Air, after: Air, reason: CancelReason) -> [Notice] {
   var notices: List<Notice> = []
   if before.handover is some(handover) and after.is_over(handover.turn) {
     notices.push(:canceled(handover.turn, reason))
@@ -198,6 +212,16 @@ spec fn news(before: Air, after: Air, reason: CancelReason) -> [Notice] {
   notices
 }
 
+// The live source, and then the steps that any handover has had.
+spec fn Air.turn_status(self) -> [Notice] {
+  live: [Notice] = [:live(@live.turn, @live.source, @live.cause)]
+  match @handover {
+    none => live
+    some(Handover { turn, to, is_accepted: false, .. }) => live + [:offered(turn, to)]
+    some(Handover { turn, to, .. }) => live + [:offered(turn, to), :accepted(turn, to)]
+  }
+}
+
 pub fn Air.new(
   timeouts: Timeouts,
   playout_names: [Text],
@@ -207,6 +231,7 @@ pub fn Air.new(
   claim result.live.source == automation and result.live.turn == first_turn
   claim result.handover is none and result.timeouts == timeouts
   claim result.playout.names == playout_names
+  claim every rank: Int { not result.playout.is_up(rank) }
 
   live = Live { turn: first_turn, source: automation, cause: :start, heard_at: now }
   Air { timeouts, playout: Playout(playout_names), live, last_turn: first_turn }
@@ -220,13 +245,7 @@ pub fn Air.is_studio(self, source: Str) -> Bool {
 
 // The notices that bring a newcomer up to date.
 pub fn Air.status(self) -> List<Notice> {
-  // It names the live source, and then the steps that any handover has had, and nothing else.
-  claim result.first() == :live(@live.turn, @live.source, @live.cause)
-  claim match @handover {
-    none => result.size == 1
-    some(Handover { turn, to, is_accepted: false, .. }) => result[1..] == [:offered(turn, to)]
-    some(Handover { turn, to, .. }) => result[1..] == [:offered(turn, to), :accepted(turn, to)]
-  }
+  claim result == @turn_status() + @playout.status()
 
   var notices: List<Notice> = [:live(@live.turn, @live.source, @live.cause)]
   if @handover is some(handover) {
@@ -234,7 +253,7 @@ pub fn Air.status(self) -> List<Notice> {
     if handover.is_accepted { notices.push(:accepted(handover.turn, handover.to)) }
   }
 
-  notices
+  notices + @playout.status()
 }
 
 // When `expire` will next have something to do, unless a command comes first.
@@ -251,14 +270,23 @@ pub fn Air.next_deadline(self) -> MonotonicTime? {
   }
 
   lapses_at = @handover.map(handover => handover.since + @time_allowed(handover))
-  if not @is_studio(@live.source) { return lapses_at }
-  silent_at = @live.heard_at + @timeouts.heartbeat
-  min(silent_at, lapses_at else silent_at)
+  down_at = @playout.oldest_heartbeat().map(time => time + @timeouts.heartbeat)
+  deadline = earlier(lapses_at, down_at)
+  if not @is_studio(@live.source) { return deadline }
+  earlier(deadline, @live.heard_at + @timeouts.heartbeat)
+}
+
+fn earlier(first: MonotonicTime?, second: MonotonicTime?) -> MonotonicTime? {
+  min(first else return second, second else return first)
 }
 
 pub fn Air.is_overdue(self, now: MonotonicTime) -> Bool {
-  claim result == (@is_heartbeat_late(now) or @is_handover_late(now))
+  claim result
+    == (@is_heartbeat_late(now)
+      or @is_handover_late(now)
+      or @playout.is_any_late(@timeouts.heartbeat, now))
 
+  if @playout.oldest_heartbeat() is some(time) and now - time >= @timeouts.heartbeat { return true }
   @is_silent(now) or @has_lapsed(now)
 }
 
@@ -273,15 +301,18 @@ pub fn Air.expire(edit self, now: MonotonicTime) -> List<Notice> {
       and @handover == if (old self).is_handover_late(now) { none } else { old @handover }
   }
 
+  claim playout.expires(old @playout, @playout, @timeouts.heartbeat, now)
   claim not @is_overdue(now)
   claim if not (old self).is_overdue(now) { self == old self }
   claim reports_switch(result, old @live, @live)
   claim result == news(old self, self, (old self).lapse_reason(now))
   claim @history == old @history + result
 
-  if @is_silent(now) { return @cut_to(automation, :silence, now) }
-  if not @has_lapsed(now) { return [] }
-  @cancel_handover(if @handover?.is_accepted == true { :unreleased } else { :unanswered })
+  downs = @playout.expire(@timeouts.heartbeat, now)
+  @history = proof_only(@history + downs)
+  if @is_silent(now) { return downs + @cut_to(automation, :silence, now) }
+  if not @has_lapsed(now) { return downs }
+  downs + @cancel_handover(if @handover?.is_accepted == true { :unreleased } else { :unanswered })
 }
 
 // Carries out a command, and returns what everyone has to be told.
@@ -343,9 +374,10 @@ pub fn Air.obey(edit self, sender: Str, command: Command, now: MonotonicTime) ->
 
   match command {
     :heartbeat(turn) => {
-      @check_is_live(sender, turn)
-      @live.heard_at = now
-      []
+      if turn != @live.turn { fail Refusal.stale }
+      if sender != @live.source and not @playout.names.has(sender) { fail Refusal.not_yours }
+      if sender == @live.source { @live.heard_at = now }
+      @record_playout(sender, now)
     }
     :take_over(turn) => {
       if turn != @live.turn { fail Refusal.stale }
@@ -391,14 +423,23 @@ pub fn Air.obey(edit self, sender: Str, command: Command, now: MonotonicTime) ->
 }
 
 // Cancels any handover to a source whose connection has ended, since it may no longer be ready.
-// The live source stays on air, and can reconnect before its heartbeat is due.
+// A playout system goes down. The live source stays on air, and can reconnect before its heartbeat
+// is due.
 pub fn Air.disconnect(edit self, source: Str) -> List<Notice> {
   claim @live == old @live and reports_switch(result, @live, @live)
   claim @handover == if (old @handover)?.to == source { none } else { old @handover }
+  claim playout.records(old @playout, @playout, source, none)
   claim result == news(old self, self, :disconnected)
   claim @history == old @history + result
 
-  if @handover?.to == source { @cancel_handover(:disconnected) } else { [] }
+  downs = @record_playout(source, none)
+  if @handover?.to == source { downs + @cancel_handover(:disconnected) } else { downs }
+}
+
+fn Air.record_playout(edit self, source: Str, heard_at: MonotonicTime?) -> List<Notice> {
+  notices = @playout.record(source, heard_at)
+  @history = proof_only(@history + notices)
+  notices
 }
 
 // Automation is the last resort, so it's never taken off for silence.

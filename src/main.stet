@@ -37,7 +37,7 @@ claim never uses shared_state.change except [station.change, talk.take_outbox]
 
 data Options is cli.Cli {
   listen: net.Address,  // where studios and automation connect
-  heartbeat_timeout: Timeout = 5s,  // how long the live studio may go without a heartbeat
+  heartbeat_timeout: Timeout = 5s,  // how long a source may go without a heartbeat
   accept_timeout: Timeout = 30s,  // how long an offer may wait to be accepted
   release_timeout: Timeout = 60s,  // how long an accepted offer may wait to be released
   playout: Text?,  // the playout systems to watch, best first, as in automation,spare

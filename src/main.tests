@@ -962,3 +962,52 @@ test "a playout system isn't a studio, whether or not it's connected" with scena
     expect script.send("automation", "OFFER #0 tape") == ["ERR not_a_studio"]
   })
 }
+
+// Expects each listener to hear just these notices. That takes 100 ms, however many there are.
+fn Script.expect_heard(self, listeners: [Text], notices: [Text]) {
+  for heard in tasks.map(listeners, name => @receive(name)) { expect heard == notices }
+}
+
+// Sends a command that has to succeed, and to give its sender and the listeners just these notices.
+fn Script.causes(self, sender: Str, line: Str, listeners: [Text], notices: [Text]) {
+  expect @send(sender, line) == notices + ["OK"]
+  @expect_heard(listeners.filter(name => name != sender), notices)
+}
+
+// Has them all send a heartbeat at once, which has to get just `OK`. Returns the time, in ms.
+fn Script.beat(self, senders: [Text], turn: Str) -> Int {
+  sent_at = checkpoint().at
+  for heard in tasks.map(senders, name => @send(name, "HEARTBEAT {turn}")) {
+    expect heard == ["OK"]
+  }
+
+  sent_at
+}
+
+// Expects nothing until two seconds after that time, give or take 50 ms, and then the notices.
+fn Script.expect_timeout(self, since_ms: Int, listeners: [Text], notices: [Text]) {
+  time_left = Duration.from_ms(since_ms + 1850 - checkpoint().at)
+  expect time_left >= 0s
+  wait(time_left)
+  @expect_heard(listeners, [])
+  @expect_heard(listeners, notices)
+}
+
+test "a playout system is up from a current heartbeat until it's silent or signed out"
+    with scenarios {
+  with_sources(options: playout_options, script => {
+    script.causes("north", "TAKE #0", ["south"], ["LIVE #1 north takeover"])
+    _ = sign_in("tape")
+    expect script.send("tape", "HEARTBEAT #0") == ["ERR stale"]
+    script.causes("tape", "HEARTBEAT #1", ["north", "south"], ["UP tape"])
+    last_heartbeat = script.beat(["tape", "north"], "#1")
+    wait(1s)
+    _ = script.beat(["north"], "#1")
+    expect script.send("tape", "HEARTBEAT #2") == ["ERR stale"]
+    script.expect_timeout(last_heartbeat, ["tape", "north", "south"], ["DOWN tape"])
+
+    script.causes("tape", "HEARTBEAT #1", ["north", "south"], ["UP tape"])
+    close("tape")
+    script.expect_heard(["north", "south"], ["DOWN tape"])
+  })
+}

@@ -9,7 +9,17 @@ const heartbeat_seconds = 5
 const accept_seconds = 3
 const release_seconds = 4
 
-type Name = automation | north | south
+type Name = automation | spare | tape | north | south
+type Setup = unwatched | automation_alone | with_standbys
+
+// What `--playout` lists. The order is neither that of `Name` nor that of the alphabet.
+fn systems_of(setup: Setup) -> List<Name> {
+  match setup {
+    :unwatched => []
+    :automation_alone => [:automation]
+    :with_standbys => [:automation, :tape, :spare]
+  }
+}
 
 table Verb  | word: Str {
   heartbeat | "HEARTBEAT"
@@ -22,6 +32,8 @@ table Verb  | word: Str {
 }
 
 data Model {
+  systems: List<Name>,
+  up_left: Map<Name, Int> = Map(),  // This has an entry for each system that's up.
   turn: Int = 0,
   live: Name = :automation,
   cause: Text = "start",
@@ -36,6 +48,12 @@ data Model {
 
 fn Model.announce(edit self, line: Str) {
   for name in @unread.keys() { @unread.get_or_insert(name, "").add("{line}\n") }
+}
+
+fn Model.is_studio(self, name: Name) -> Bool { name != :automation and not @systems.has(name) }
+
+fn Model.go_down(edit self, name: Name) {
+  if @up_left.swap_remove(name) is not none { @announce("DOWN {name.name}") }
 }
 
 fn Model.cancel(edit self, reason: Str) {
@@ -56,6 +74,11 @@ fn Model.switch(edit self, turn: Int, to: Name, cause: Str) {
 fn Model.tick(edit self) {
   @heartbeat_left -= 1
   @offer_left -= 1
+  for name in copy @systems {
+    left = @up_left.get(name) else continue
+    if left == 1 { @go_down(name) } else { @up_left[name] = left - 1 }
+  }
+
   if @live != :automation and @heartbeat_left == 0 { @switch(@next_turn, :automation, "silence") }
   if @offer_left == 0 {
     @cancel(if @is_accepted { "unreleased" } else { "unanswered" })
@@ -64,6 +87,7 @@ fn Model.tick(edit self) {
 
 fn Model.disconnect(edit self, name: Name) {
   @unread.swap_remove(name)
+  @go_down(name)
   if @offered_to == name { @cancel("disconnected") }
 }
 
@@ -72,6 +96,10 @@ fn Model.connect(edit self, name: Name) {
   var text = "LIVE {@turn} {@live.name} {@cause}\n"
   if @offer != 0 { text.add("OFFERED {@offer} {@offered_to.name}\n") }
   if @offer != 0 and @is_accepted { text.add("ACCEPTED {@offer} {@offered_to.name}\n") }
+  for system in @systems {
+    text.add("{if @up_left.has(system) { "UP" } else { "DOWN" }} {system.name}\n")
+  }
+
   @unread[name] = "{text}OK {name.name}\n"
 }
 
@@ -79,10 +107,10 @@ fn Model.allows(self, sender: Name, verb: Verb, turn: Int, to: Name) -> Bool {
   is_own_turn = turn == @turn and sender == @live
   is_offer = @offer != 0 and turn == @offer
   match verb {
-    :heartbeat => is_own_turn
-    :take_over => turn == @turn and @live == :automation and sender != :automation
+    :heartbeat => is_own_turn or (turn == @turn and @systems.has(sender))
+    :take_over => turn == @turn and not @is_studio(@live) and @is_studio(sender)
     :signoff => is_own_turn and sender != :automation
-    :offer => is_own_turn and @offer == 0 and to != :automation and to != sender and @unread.has(to)
+    :offer => is_own_turn and @offer == 0 and @is_studio(to) and to != sender and @unread.has(to)
     :accept => is_offer and sender == @offered_to and not @is_accepted
     :release => is_offer and sender == @live and @is_accepted
     :cancel => is_offer and (sender == @live or sender == @offered_to)
@@ -91,7 +119,12 @@ fn Model.allows(self, sender: Name, verb: Verb, turn: Int, to: Name) -> Bool {
 
 fn Model.perform(edit self, sender: Name, verb: Verb, turn: Int, to: Name) {
   match verb {
-    :heartbeat => @heartbeat_left = heartbeat_seconds
+    :heartbeat => {
+      if sender == @live { @heartbeat_left = heartbeat_seconds }
+      if not @systems.has(sender) { return }
+      if not @up_left.has(sender) { @announce("UP {sender.name}") }
+      @up_left[sender] = heartbeat_seconds
+    }
     :take_over => @switch(@next_turn, sender, "takeover")
     :signoff => @switch(@next_turn, :automation, "signoff")
     :offer => {
@@ -118,12 +151,12 @@ fn Model.perform(edit self, sender: Name, verb: Verb, turn: Int, to: Name) {
 // The real station and the model, side by side.
 type Pair {
   station: Station,
-  model: Model = Model {},
+  model: Model,
   sessions: Map<Name, Session> = Map(),
   now: MonotonicTime,
 }
 
-fn Pair.new() -> Pair {
+fn Pair.new(systems: [Name]) -> Pair {
   now = MonotonicTime.distant_past()
   timeouts = Timeouts {
     heartbeat: heartbeat_seconds * 1s,
@@ -131,7 +164,8 @@ fn Pair.new() -> Pair {
     release: release_seconds * 1s,
   }
 
-  Pair { station: Station(Air(timeouts, [], 0, now)), now }
+  first_air = Air(timeouts, systems.map(system => copy system.name), 0, now)
+  Pair { station: Station(first_air), model: Model { systems }, now }
 }
 
 fn Pair.connect(edit self, name: Name) {
@@ -183,6 +217,7 @@ type Step =
   | connect(Name)
   | disconnect(Name)
   | wait(Seconds)
+  | keep_up(senders: [Name; 3], seconds: Seconds)
   | any_command(sender: Name, verb: Verb, age: Age, to: Name)
   | proper_command(verb: Verb, studio: Name)
   | advance_handover(to: Name)  // Without this, few runs would get as far as a release.
@@ -210,7 +245,7 @@ fn Pair.send_near_misses(edit self) {
 }
 
 test "every client hears just what the model says" (steps: List<Step>) {
-  var pair = Pair()
+  var pair = Pair(systems_of(each(Setup.all)))
   for name in Name.all { pair.connect(name) }
   pair.expect_same_output()
   for step in steps {
@@ -218,6 +253,13 @@ test "every client hears just what the model says" (steps: List<Step>) {
       :connect(name) => pair.connect(name)
       :disconnect(name) => pair.disconnect(name)
       :wait(seconds) => for _ in 0..seconds { pair.tick() }
+      :keep_up(senders, seconds) => for _ in 0..seconds {
+        pair.tick()
+        for sender in senders {
+          pair.expect_same_output()
+          pair.send(sender, :heartbeat, pair.model.turn, sender)
+        }
+      }
       :any_command(sender, verb, age, to) =>
         pair.send(sender, verb, max(pair.model.next_turn - age, 0), to)
       :proper_command(verb, studio) => pair.send_properly(verb, studio)

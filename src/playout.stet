@@ -1,12 +1,115 @@
-// The playout systems that `--playout` lists. Without that option there are none, and nothing is
-// watched.
+// The playout systems that `--playout` lists, and which of them are up. Without that option there
+// are none, and nothing is watched. A system's *rank* is its place in the list, and 0 is the best.
+import ./air { Notice }
 
 pub type Playout {
-  pub readonly names: List<Text>,  // The best comes first.
+  pub readonly names: List<Text>,
+  pub readonly heard_at: List<MonotonicTime?>,  // Each one's last heartbeat, or none if it's down.
+}
+  claim @heard_at.size == @names.size
+  claim every method { @names == old @names }
+
+pub spec fn Playout.is_up(self, rank: Int) -> Bool {
+  0 <= rank < @heard_at.size and @heard_at[rank] is not none
+}
+
+pub spec fn Playout.is_late(self, rank: Int, timeout: Duration, now: MonotonicTime) -> Bool {
+  0 <= rank < @heard_at.size and @heard_at[rank] is some(time) and now - time >= timeout
+}
+
+pub spec fn Playout.is_any_late(self, timeout: Duration, now: MonotonicTime) -> Bool {
+  any rank in 0..@names.size { @is_late(rank, timeout, now) }
+}
+
+// Whether that source, if it's listed, was given that time, and the others were left alone.
+pub spec fn records(before: Playout, after: Playout, name: Str, time: MonotonicTime?) -> Bool {
+  rank = before.names.find(name) else return after == before
+  after.heard_at == before.heard_at.with_item_at(rank, time)
+}
+
+// Whether just those whose heartbeats are late went down.
+pub spec fn expires(
+  before: Playout,
+  after: Playout,
+  timeout: Duration,
+  now: MonotonicTime,
+) -> Bool {
+  after.heard_at.size == before.heard_at.size and every rank in 0..before.heard_at.size {
+    after.heard_at[rank]
+      == if before.is_late(rank, timeout, now) { none } else { before.heard_at[rank] }
+  }
+}
+
+// A notice for each system that has come up or gone down, best first.
+pub spec fn changes(before: Playout, after: Playout) -> [Notice] {
+  first_changes(before, after, after.names.size)
+}
+
+spec fn first_changes(before: Playout, after: Playout, count: Int) -> [Notice] {
+  if not 0 < count <= after.names.size { return [] }
+  rank = count - 1
+  earlier = first_changes(before, after, rank)
+  if after.is_up(rank) == before.is_up(rank) { return earlier }
+  earlier + [if after.is_up(rank) { :up(after.names[rank]) } else { :down(after.names[rank]) }]
 }
 
 pub fn Playout.new(take names: List<Text>) -> Playout {
   claim result.names == names
+  claim every rank: Int { not result.is_up(rank) }
 
-  Playout { names }
+  heard_at: List<MonotonicTime?> = List.filled(names.size, none)
+  Playout { names, heard_at }
+}
+
+pub fn Playout.status(self) -> List<Notice> {
+  claim result.size == @names.size
+  claim every rank, name in @names {
+    result[rank] == if @is_up(rank) { :up(name) } else { :down(name) }
+  }
+
+  List.filled_by(@names.size, rank => @notice(rank))
+}
+
+// Records a heartbeat at that time, or with none, that the system is down. This ignores a source
+// that isn't listed.
+pub fn Playout.record(edit self, name: Str, time: MonotonicTime?) -> List<Notice> {
+  claim records(old self, self, name, time)
+  claim result == changes(old self, self)
+
+  rank = @names.find(name) else return []
+  was_down = @heard_at[rank] is none
+  @heard_at[rank] = time
+  if was_down == (time is none) { [] } else { [@notice(rank)] }
+}
+
+pub fn Playout.expire(edit self, timeout: Duration, now: MonotonicTime) -> List<Notice> {
+  claim expires(old self, self, timeout, now)
+  claim result == changes(old self, self)
+
+  var notices = List<Notice>()
+  for rank in 0..@names.size {
+    if @heard_at[rank] is some(time) and now - time >= timeout {
+      @heard_at[rank] = none
+      notices.push(:down(@names[rank]))
+    }
+  }
+
+  notices
+}
+
+// The last heartbeat of the system that will be the next to go down.
+pub fn Playout.oldest_heartbeat(self) -> MonotonicTime? {
+  claim every heard in @heard_at {
+    if heard is some(time) { result is some(oldest) and oldest <= time }
+  }
+
+  claim result is none or @heard_at.has(result)
+
+  @heard_at.filter_map(time => time).min()
+}
+
+fn Playout.notice(self, rank: Int) -> Notice {
+  proved require 0 <= rank < @names.size
+
+  if @heard_at[rank] is none { :down(@names[rank]) } else { :up(@names[rank]) }
 }

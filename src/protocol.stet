@@ -51,6 +51,8 @@ pub spec fn words_of(notice: Notice) -> [u8] {
     :offered(turn, to) => "OFFERED {turn} {to}"
     :accepted(turn, to) => "ACCEPTED {turn} {to}"
     :canceled(turn, reason) => "CANCELED {turn} {reason.name}"
+    :up(source) => "UP {source}"
+    :down(source) => "DOWN {source}"
   }
 }
 
@@ -62,5 +64,7 @@ pub fn notice_line(notice: Notice) -> Text {
     :offered(turn, to) => "OFFERED {turn} {to}"
     :accepted(turn, to) => "ACCEPTED {turn} {to}"
     :canceled(turn, reason) => "CANCELED {turn} {reason.name}"
+    :up(source) => "UP {source}"
+    :down(source) => "DOWN {source}"
   }
 }

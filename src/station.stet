@@ -296,7 +296,9 @@ pub fn Station.answer(
   }
 
   claim if not (old self).has_ended(session) and old @air.handover is some(handover) {
-    if (old @air).is_overdue(now) { @air.is_over(handover.turn) }
+    if (old @air).is_heartbeat_late(now) or (old @air).is_handover_late(now) {
+      @air.is_over(handover.turn)
+    }
   }
 
   // Everyone is sent the news, and then the sender one reply, which is OK only if it was obeyed.
