@@ -20,7 +20,7 @@ pub data Timeouts {
 pub type Command =
   | heartbeat(Turn)                // The live source, or a playout system, is still there.
   | take_over(Turn)                // A studio ends a playout system's turn, and goes on air.
-  | sign_off(Turn)                 // The live studio gives the air back to automation.
+  | sign_off(Turn)                 // The live source gives the air to a playout system.
   | offer(turn: Turn, to: Source)  // The live source offers to end its turn.
   | accept(Turn)                   // The studio agrees to the turn that it was offered.
   | release(Turn)                  // The live source lets the accepted turn start.
@@ -51,6 +51,7 @@ pub type Refusal =
   | busy
   | already_accepted
   | not_accepted
+  | no_standby
 
 // `heard_at` is the time of the turn's last heartbeat, or else of its start.
 pub data Live { turn: Turn, source: Source, cause: Cause, heard_at: MonotonicTime }
@@ -123,7 +124,8 @@ pub spec fn Air.allows(self, sender: Str, command: Command) -> Bool {
   match command {
     :heartbeat(turn) => turn == @live.turn and (is_live or @playout.names.has(sender))
     :take_over(turn) => turn == @live.turn and @is_studio(sender) and not @is_studio(@live.source)
-    :sign_off(turn) => turn == @live.turn and is_live and @is_studio(sender)
+    :sign_off(turn) =>
+      turn == @live.turn and is_live and (@is_studio(sender) or @playout.has_standby(sender))
     :offer(turn, to) =>
       turn == @live.turn and is_live and @is_studio(to) and to != sender and @handover is none
     :accept(turn) => turn == @handover?.turn and is_offered and not is_accepted
@@ -152,7 +154,7 @@ pub spec fn carries_out(
     :heartbeat(_) =>
       after.live == Live { ..before.live, heard_at: now } and after.handover == before.handover
     :take_over(_) => after.has_just_switched(sender, :takeover, now)
-    :sign_off(_) => after.has_just_switched(automation, :signoff, now)
+    :sign_off(_) => after.has_just_fallen_back(sender, :signoff, now)
     :offer(_, to) => after.live == before.live
       and after.handover == Handover { turn: after.last_turn, to, is_accepted: false, since: now }
     :accept(turn) => after.live == before.live
@@ -166,6 +168,17 @@ pub spec fn carries_out(
 
 spec fn Air.has_just_switched(self, source: Str, cause: Cause, now: MonotonicTime) -> Bool {
   @live == Live { turn: @live.turn, source, cause, heard_at: now } and @handover is none
+}
+
+// The best system that's up and isn't leaving went on air. If there's none, automation did.
+pub spec fn Air.has_just_fallen_back(
+  self,
+  leaving: Source?,
+  cause: Cause,
+  now: MonotonicTime,
+) -> Bool {
+  if not @playout.has_standby(leaving) { return @has_just_switched("automation", cause, now) }
+  @playout.is_best_standby(@live.source, leaving) and @has_just_switched(@live.source, cause, now)
 }
 
 spec fn turn_of(command: Command) -> Turn {
@@ -292,10 +305,10 @@ pub fn Air.is_overdue(self, now: MonotonicTime) -> Bool {
 
 // Applies the deadlines that have passed, and returns what everyone has to be told.
 pub fn Air.expire(edit self, now: MonotonicTime) -> List<Notice> {
-  // Silence puts automation on air and cancels any handover. No other deadline changes who is live.
+  // Silence causes a fallback and cancels any handover. No other deadline changes who is live.
   // Otherwise a handover lapses when its time is up, and not before.
   claim if (old self).is_heartbeat_late(now) {
-    @live.source == automation and @live.cause is :silence and @handover is none
+    @has_just_fallen_back(none, :silence, now) and @live.turn > old @last_turn
   } else {
     @live == old @live
       and @handover == if (old self).is_handover_late(now) { none } else { old @handover }
@@ -310,7 +323,12 @@ pub fn Air.expire(edit self, now: MonotonicTime) -> List<Notice> {
 
   downs = @playout.expire(@timeouts.heartbeat, now)
   @history = proof_only(@history + downs)
-  if @is_silent(now) { return downs + @cut_to(automation, :silence, now) }
+
+  // A live system that's silent is down by now, so it can't follow itself as a standby.
+  if @is_silent(now) {
+    return downs + @fall_back(@playout.best_standby(none), :silence, now)
+  }
+
   if not @has_lapsed(now) { return downs }
   downs + @cancel_handover(if @handover?.is_accepted == true { :unreleased } else { :unanswered })
 }
@@ -344,7 +362,7 @@ pub fn Air.obey(edit self, sender: Str, command: Command, now: MonotonicTime) ->
       :heartbeat(_) => sender == old @live.source and @live == Live { ..old @live, heard_at: now }
       :take_over(turn) =>
         turn == old @live.turn and not @is_studio(old @live.source) and @live.source == sender
-      :sign_off(_) => sender == old @live.source and @live.source == automation
+      :sign_off(_) => sender == old @live.source and not @is_studio(@live.source)
       :release(turn) => sender == old @live.source
         and old @handover is some(handover)
         and handover.is_accepted
@@ -369,8 +387,8 @@ pub fn Air.obey(edit self, sender: Str, command: Command, now: MonotonicTime) ->
 
   claim if @live.turn != old @live.turn { @handover is none and @live.heard_at == now }
 
-  // A takeover starts a turn with a new number, and never the one that an offer had reserved.
-  claim if succeeds and command is :take_over(_) { @live.turn > old @last_turn }
+  // These start a turn with a new number, and never the one that an offer had reserved.
+  claim if succeeds and command is :take_over(_) | :sign_off(_) { @live.turn > old @last_turn }
 
   match command {
     :heartbeat(turn) => {
@@ -387,8 +405,12 @@ pub fn Air.obey(edit self, sender: Str, command: Command, now: MonotonicTime) ->
     }
     :sign_off(turn) => {
       @check_is_live(sender, turn)
-      if not @is_studio(sender) { fail Refusal.not_a_studio }
-      @cut_to(automation, :signoff, now)
+      standby = @playout.best_standby(sender)
+      if standby is none and not @is_studio(sender) {
+        fail if @playout.names.is_empty() { Refusal.not_a_studio } else { Refusal.no_standby }
+      }
+
+      @fall_back(standby, :signoff, now)
     }
     :offer(turn, to) => {
       @check_is_live(sender, turn)
@@ -462,6 +484,10 @@ fn Air.check_is_live(self, sender: Str, turn: Turn) fails Refusal {
 
 fn Air.handover_for(self, turn: Turn) -> Handover fails Refusal {
   if @handover is some(handover) and handover.turn == turn { handover } else { fail Refusal.stale }
+}
+
+fn Air.fall_back(edit self, standby: Source?, cause: Cause, now: MonotonicTime) -> List<Notice> {
+  @cut_to(standby else automation, cause, now)
 }
 
 // Puts a source on air without a handover, and cancels any that's unfinished.

@@ -1011,3 +1011,69 @@ test "a playout system is up from a current heartbeat until it's silent or signe
     script.expect_heard(["north", "south"], ["DOWN tape"])
   })
 }
+
+const systems: List<Text> = ["automation", "spare", "tape"]
+const everyone: List<Text> = ["automation", "spare", "tape", "north", "south"]
+
+fn all_but(absent: [Text]) -> List<Text> { everyone.filter(name => not absent.has(name)) }
+
+// Starts with everyone signed in, each playout system up, and automation live in turn #0.
+fn with_standbys(scenario: fn(Script)) {
+  with_sources(options: playout_options, _ => {
+    for name in ["spare", "tape"] { _ = sign_in(name) }
+    for name in systems {
+      expect send(name, "HEARTBEAT {current_turn()}").last() == "OK"
+    }
+
+    _ = tasks.map(everyone, name => receive(name))
+    script = Script { first_turn: current_turn() }
+    _ = script.beat(systems, "#0")
+    scenario(script)
+  })
+}
+
+fn current_turn() -> Int {
+  lines = send("south", "STATUS")
+  turn_in(lines.last_where(line => line.starts_with("LIVE ")) else panic("no status"))
+}
+
+test "a silent studio is followed by the best system that's up, which can hand over"
+    with scenarios {
+  with_standbys(script => {
+    script.causes("north", "TAKE #0", everyone, ["LIVE #1 north takeover"])
+    close("automation")
+    others = all_but(["automation"])
+    script.expect_heard(others, ["DOWN automation"])
+
+    spare_heard_at = script.beat(["spare", "tape", "north"], "#1")
+    wait(1s)
+    north_heard_at = script.beat(["tape", "north"], "#1")
+    script.expect_timeout(spare_heard_at, others, ["DOWN spare"])
+    _ = script.beat(["tape"], "#1")
+    script.expect_timeout(north_heard_at, others, ["LIVE #2 tape silence"])
+
+    _ = script.beat(["tape"], "#2")
+    expect script.send("tape", "SIGNOFF #2") == ["ERR no_standby"]
+    script.causes("tape", "OFFER #2 south", others, ["OFFERED #3 south"])
+    script.causes("south", "ACCEPT #3", others, ["ACCEPTED #3 south"])
+    script.causes("tape", "RELEASE #3", others, ["LIVE #3 south handover"])
+  })
+}
+
+test "a system that signs in again is down, and a sign-off passes it over" with scenarios {
+  with_standbys(script => {
+    expect script.send("spare", "TAKE #0") == ["ERR not_a_studio"]
+    expect script.send("automation", "OFFER #0 spare") == ["ERR not_a_studio"]
+    expect script.send("spare", "SIGNOFF #0") == ["ERR not_yours"]
+    expect script.send("north", "HEARTBEAT #0") == ["ERR not_yours"]
+
+    expect send("new", "HELLO {token("spare")}")[1..]
+      == ["UP automation", "DOWN spare", "UP tape", "OK spare"]
+    others = all_but(["spare"])
+    script.expect_heard(others, ["DOWN spare"])
+    script.causes("automation", "SIGNOFF #0", others + ["new"], ["LIVE #1 tape signoff"])
+    close("new")
+    script.expect_heard(others, [])
+    expect script.send("tape", "OFFER #1 spare") == ["ERR not_a_studio"]
+  })
+}

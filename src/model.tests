@@ -71,6 +71,15 @@ fn Model.switch(edit self, turn: Int, to: Name, cause: Str) {
   @announce("LIVE {turn} {to.name} {cause}")
 }
 
+fn Model.standbys(self) -> List<Name> {
+  @systems.filter(name => name != @live and @up_left.has(name))
+}
+
+fn Model.fall_back(edit self, cause: Str) {
+  standbys = @standbys()
+  @switch(@next_turn, standbys.first() else :automation, cause)
+}
+
 fn Model.tick(edit self) {
   @heartbeat_left -= 1
   @offer_left -= 1
@@ -79,7 +88,7 @@ fn Model.tick(edit self) {
     if left == 1 { @go_down(name) } else { @up_left[name] = left - 1 }
   }
 
-  if @live != :automation and @heartbeat_left == 0 { @switch(@next_turn, :automation, "silence") }
+  if @is_studio(@live) and @heartbeat_left == 0 { @fall_back("silence") }
   if @offer_left == 0 {
     @cancel(if @is_accepted { "unreleased" } else { "unanswered" })
   }
@@ -109,7 +118,7 @@ fn Model.allows(self, sender: Name, verb: Verb, turn: Int, to: Name) -> Bool {
   match verb {
     :heartbeat => is_own_turn or (turn == @turn and @systems.has(sender))
     :take_over => turn == @turn and not @is_studio(@live) and @is_studio(sender)
-    :signoff => is_own_turn and sender != :automation
+    :signoff => is_own_turn and (@is_studio(sender) or not @standbys().is_empty())
     :offer => is_own_turn and @offer == 0 and @is_studio(to) and to != sender and @unread.has(to)
     :accept => is_offer and sender == @offered_to and not @is_accepted
     :release => is_offer and sender == @live and @is_accepted
@@ -126,7 +135,7 @@ fn Model.perform(edit self, sender: Name, verb: Verb, turn: Int, to: Name) {
       @up_left[sender] = heartbeat_seconds
     }
     :take_over => @switch(@next_turn, sender, "takeover")
-    :signoff => @switch(@next_turn, :automation, "signoff")
+    :signoff => @fall_back("signoff")
     :offer => {
       @offer = @next_turn
       @next_turn += 1

@@ -21,6 +21,23 @@ pub spec fn Playout.is_any_late(self, timeout: Duration, now: MonotonicTime) -> 
   any rank in 0..@names.size { @is_late(rank, timeout, now) }
 }
 
+// Whether that system is up, and isn't the one that's giving up the air.
+spec fn Playout.can_step_in(self, rank: Int, leaving: Text?) -> Bool {
+  0 <= rank < @names.size and @is_up(rank) and @names[rank] != leaving
+}
+
+pub spec fn Playout.has_standby(self, leaving: Text?) -> Bool {
+  any rank in 0..@names.size { @can_step_in(rank, leaving) }
+}
+
+pub spec fn Playout.is_best_standby(self, name: Str, leaving: Text?) -> Bool {
+  any rank in 0..@names.size {
+    @names[rank] == name
+      and @can_step_in(rank, leaving)
+      and every better in 0..rank { not @can_step_in(better, leaving) }
+  }
+}
+
 // Whether that source, if it's listed, was given that time, and the others were left alone.
 pub spec fn records(before: Playout, after: Playout, name: Str, time: MonotonicTime?) -> Bool {
   rank = before.names.find(name) else return after == before
@@ -68,6 +85,21 @@ pub fn Playout.status(self) -> List<Notice> {
   }
 
   List.filled_by(@names.size, rank => @notice(rank))
+}
+
+// The best system that's up, other than one that's giving up the air.
+pub fn Playout.best_standby(self, leaving: Text?) -> Text? {
+  claim if result is some(name) {
+    @is_best_standby(name, leaving)
+  } else {
+    not @has_standby(leaving)
+  }
+
+  for rank, name in @names {
+    if @heard_at[rank] is not none and name != leaving { return name }
+  }
+
+  none
 }
 
 // Records a heartbeat at that time, or with none, that the system is down. This ignores a source

@@ -355,7 +355,7 @@ pub fn Station.expire(edit self, edit tx: Tx, now: MonotonicTime) {
   claim keeps_sessions(old self, self) and not @air.is_overdue(now)
   claim if not (old @air).is_overdue(now) { @air == old @air }
   claim if (old @air).is_heartbeat_late(now) {
-    @air.live.source == air.automation and @air.handover is none
+    @air.has_just_fallen_back(none, :silence, now)
   } else {
     @air.live == old @air.live
   }
