@@ -27,7 +27,7 @@ pub type Command =
   | cancel(Turn)                   // Either side calls the handover off.
 
 // Why a source went on air.
-pub type Cause = start | takeover | handover | signoff | silence
+pub type Cause = start | takeover | handover | signoff | silence | recovered
 
 // Why a handover was canceled.
 pub type CancelReason = unanswered | unreleased | withdrawn | declined | disconnected | turn_ended
@@ -40,6 +40,7 @@ pub type Notice =
   | canceled(turn: Turn, reason: CancelReason)
   | up(Source)
   | down(Source)
+  | dead_air(Turn)
 
 pub type Refusal =
   | stale
@@ -53,8 +54,15 @@ pub type Refusal =
   | not_accepted
   | no_standby
 
-// `heard_at` is the time of the turn's last heartbeat, or else of its start.
-pub data Live { turn: Turn, source: Source, cause: Cause, heard_at: MonotonicTime }
+// `heard_at` is the time of the turn's last heartbeat, or else of its start. A turn is dead air if
+// automation was given it only because no playout system was up.
+pub data Live {
+  turn: Turn,
+  source: Source,
+  cause: Cause,
+  heard_at: MonotonicTime,
+  is_dead_air: Bool = false,
+}
 
 // `since` is when it was accepted, or else offered.
 pub data Handover { turn: Turn, to: Source, is_accepted: Bool, since: MonotonicTime }
@@ -98,7 +106,13 @@ pub spec fn Air.is_over(self, turn: Turn) -> Bool {
 
 // The deadlines as README.md gives them. The code has its own tests, so a slip there is caught.
 pub spec fn Air.is_heartbeat_late(self, now: MonotonicTime) -> Bool {
-  @is_studio(@live.source) and now - @live.heard_at >= @timeouts.heartbeat
+  is_exempt = if @playout.names.is_empty() {
+    @live.source == "automation"
+  } else {
+    @live.is_dead_air
+  }
+
+  not is_exempt and now - @live.heard_at >= @timeouts.heartbeat
 }
 
 pub spec fn Air.is_handover_late(self, now: MonotonicTime) -> Bool {
@@ -149,6 +163,7 @@ pub spec fn carries_out(
   }
 
   is_playout_right and match command {
+    :heartbeat(_) if before.live.is_dead_air => after.has_just_switched(sender, :recovered, now)
     :heartbeat(_) if sender != before.live.source =>
       after.live == before.live and after.handover == before.handover
     :heartbeat(_) =>
@@ -177,7 +192,12 @@ pub spec fn Air.has_just_fallen_back(
   cause: Cause,
   now: MonotonicTime,
 ) -> Bool {
-  if not @playout.has_standby(leaving) { return @has_just_switched("automation", cause, now) }
+  if not @playout.has_standby(leaving) {
+    is_dead_air = not @playout.names.is_empty()
+    return @handover is none
+      and @live == Live { turn: @live.turn, source: automation, cause, heard_at: now, is_dead_air }
+  }
+
   @playout.is_best_standby(@live.source, leaving) and @has_just_switched(@live.source, cause, now)
 }
 
@@ -200,8 +220,8 @@ spec fn news(before: Air, after: Air, reason: CancelReason) -> [Notice] {
   playout.changes(before.playout, after.playout) + turn_news(before, after, reason)
 }
 
-// In order: a handover that ended without a switch, a switch, and a handover that began or was
-// accepted.
+// In order: a handover that ended without a switch, a switch and any alarm, and a handover that
+// began or was accepted.
 spec fn turn_news(before: Air, after: Air, reason: CancelReason) -> [Notice] {
   var notices: List<Notice> = []
   if before.handover is some(handover) and after.is_over(handover.turn) {
@@ -210,6 +230,7 @@ spec fn turn_news(before: Air, after: Air, reason: CancelReason) -> [Notice] {
 
   if after.live.turn != before.live.turn {
     notices.push(:live(after.live.turn, after.live.source, after.live.cause))
+    if after.live.is_dead_air { notices.push(:dead_air(after.live.turn)) }
   }
 
   if after.handover is some(handover) and after.handover != before.handover {
@@ -225,9 +246,10 @@ spec fn turn_news(before: Air, after: Air, reason: CancelReason) -> [Notice] {
   notices
 }
 
-// The live source, and then the steps that any handover has had.
+// The live source, any alarm, and then the steps that any handover has had.
 spec fn Air.turn_status(self) -> [Notice] {
-  live: [Notice] = [:live(@live.turn, @live.source, @live.cause)]
+  var live: List<Notice> = [:live(@live.turn, @live.source, @live.cause)]
+  if @live.is_dead_air { live.push(:dead_air(@live.turn)) }
   match @handover {
     none => live
     some(Handover { turn, to, is_accepted: false, .. }) => live + [:offered(turn, to)]
@@ -244,9 +266,11 @@ pub fn Air.new(
   claim result.live.source == automation and result.live.turn == first_turn
   claim result.handover is none and result.timeouts == timeouts
   claim result.playout.names == playout_names
+  claim result.live.is_dead_air == (playout_names.size > 0)
   claim every rank: Int { not result.playout.is_up(rank) }
 
-  live = Live { turn: first_turn, source: automation, cause: :start, heard_at: now }
+  is_dead_air = not playout_names.is_empty()
+  live = Live { turn: first_turn, source: automation, cause: :start, heard_at: now, is_dead_air }
   Air { timeouts, playout: Playout(playout_names), live, last_turn: first_turn }
 }
 
@@ -261,6 +285,7 @@ pub fn Air.status(self) -> List<Notice> {
   claim result == @turn_status() + @playout.status()
 
   var notices: List<Notice> = [:live(@live.turn, @live.source, @live.cause)]
+  if @live.is_dead_air { notices.push(:dead_air(@live.turn)) }
   if @handover is some(handover) {
     notices.push(:offered(handover.turn, handover.to))
     if handover.is_accepted { notices.push(:accepted(handover.turn, handover.to)) }
@@ -285,7 +310,7 @@ pub fn Air.next_deadline(self) -> MonotonicTime? {
   lapses_at = @handover.map(handover => handover.since + @time_allowed(handover))
   down_at = @playout.oldest_heartbeat().map(time => time + @timeouts.heartbeat)
   deadline = earlier(lapses_at, down_at)
-  if not @is_studio(@live.source) { return deadline }
+  if not @can_time_out() { return deadline }
   earlier(deadline, @live.heard_at + @timeouts.heartbeat)
 }
 
@@ -359,6 +384,7 @@ pub fn Air.obey(edit self, sender: Str, command: Command, now: MonotonicTime) ->
   // These are the only commands that change who is live, or put off the fallback.
   claim if @live != old @live {
     match command {
+      :heartbeat(_) if old @live.is_dead_air => not @is_studio(sender) and @live.source == sender
       :heartbeat(_) => sender == old @live.source and @live == Live { ..old @live, heard_at: now }
       :take_over(turn) =>
         turn == old @live.turn and not @is_studio(old @live.source) and @live.source == sender
@@ -389,11 +415,15 @@ pub fn Air.obey(edit self, sender: Str, command: Command, now: MonotonicTime) ->
 
   // These start a turn with a new number, and never the one that an offer had reserved.
   claim if succeeds and command is :take_over(_) | :sign_off(_) { @live.turn > old @last_turn }
+  claim if succeeds and command is :heartbeat(_) and old @live.is_dead_air {
+    @live.turn > old @last_turn
+  }
 
   match command {
     :heartbeat(turn) => {
       if turn != @live.turn { fail Refusal.stale }
       if sender != @live.source and not @playout.names.has(sender) { fail Refusal.not_yours }
+      if @live.is_dead_air { return @recover(sender, now) }
       if sender == @live.source { @live.heard_at = now }
       @record_playout(sender, now)
     }
@@ -464,9 +494,13 @@ fn Air.record_playout(edit self, source: Str, heard_at: MonotonicTime?) -> List<
   notices
 }
 
-// Automation is the last resort, so it's never taken off for silence.
+// Dead air and unwatched automation are last resorts, so neither is taken off for silence.
+fn Air.can_time_out(self) -> Bool {
+  if @playout.names.is_empty() { @is_studio(@live.source) } else { not @live.is_dead_air }
+}
+
 fn Air.is_silent(self, now: MonotonicTime) -> Bool {
-  @is_studio(@live.source) and now - @live.heard_at >= @timeouts.heartbeat
+  @can_time_out() and now - @live.heard_at >= @timeouts.heartbeat
 }
 
 fn Air.has_lapsed(self, now: MonotonicTime) -> Bool {
@@ -487,15 +521,29 @@ fn Air.handover_for(self, turn: Turn) -> Handover fails Refusal {
 }
 
 fn Air.fall_back(edit self, standby: Source?, cause: Cause, now: MonotonicTime) -> List<Notice> {
-  @cut_to(standby else automation, cause, now)
+  if standby is some(name) { return @cut_to(name, cause, now) }
+  @cut_to(automation, cause, now, is_dead_air: not @playout.names.is_empty())
+}
+
+// Puts the first system to come up during dead air on air.
+fn Air.recover(edit self, system: Str, now: MonotonicTime) -> List<Notice> {
+  ups = @record_playout(system, now)
+  ups + @cut_to(system, :recovered, now)
 }
 
 // Puts a source on air without a handover, and cancels any that's unfinished.
-fn Air.cut_to(edit self, source: Str, cause: Cause, now: MonotonicTime) -> List<Notice> {
+fn Air.cut_to(
+  edit self,
+  source: Str,
+  cause: Cause,
+  now: MonotonicTime,
+  is_dead_air: Bool = false,
+) -> List<Notice> {
   var notices = @cancel_handover(:turn_ended)
   @last_turn += 1
-  @live = Live { turn: @last_turn, source, cause, heard_at: now }
+  @live = Live { turn: @last_turn, source, cause, heard_at: now, is_dead_air }
   notices.append(@report(:live(@last_turn, source, cause)))
+  if is_dead_air { notices.append(@report(:dead_air(@last_turn))) }
   notices
 }
 

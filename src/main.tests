@@ -1077,3 +1077,151 @@ test "a system that signs in again is down, and a sign-off passes it over" with 
     expect script.send("tape", "OFFER #1 spare") == ["ERR not_a_studio"]
   })
 }
+
+test "a start is dead air until a system comes up, and a better one waits its turn" with scenarios {
+  with_server(options: playout_options, () => {
+    greeting = sign_in("north")
+    script = Script { first_turn: turn_in(greeting[0]) }
+    expect script.shorten(greeting) == [
+      "LIVE #0 automation start",
+      "DEADAIR #0",
+      "DOWN automation",
+      "DOWN spare",
+      "DOWN tape",
+      "OK north",
+    ]
+    for name in ["automation", "spare"] { _ = sign_in(name) }
+    present = all_but(["tape", "south"])
+    wait(5s)
+    script.expect_heard(present, [])
+
+    script.causes("spare", "HEARTBEAT #0", present, ["UP spare", "LIVE #1 spare recovered"])
+    _ = script.beat(["spare"], "#1")
+    expect script.send("automation", "HEARTBEAT #0") == ["ERR stale"]
+    script.causes("automation", "HEARTBEAT #1", present, ["UP automation"])
+    script.causes("spare", "SIGNOFF #1", present, ["LIVE #2 automation signoff"])
+  })
+}
+
+test "a standby steps in when automation hangs in a handover" with scenarios {
+  with_standbys(script => {
+    last_heartbeat = script.beat(systems, "#0")
+    script.causes("automation", "OFFER #0 north", everyone, ["OFFERED #1 north"])
+    script.causes("north", "ACCEPT #1", everyone, ["ACCEPTED #1 north"])
+    wait(1s)
+    _ = script.beat(["spare", "tape"], "#0")
+    script.expect_timeout(last_heartbeat, everyone, [
+      "DOWN automation",
+      "CANCELED #1 turn_ended",
+      "LIVE #2 spare silence",
+    ])
+
+    _ = script.beat(["spare", "tape"], "#2")
+    expect script.send("automation", "HEARTBEAT #0") == ["ERR stale"]
+    expect script.send("automation", "RELEASE #1") == ["ERR stale"]
+    expect script.send("automation", "STATUS")
+      == ["LIVE #2 spare silence", "DOWN automation", "UP spare", "UP tape", "OK"]
+    script.causes("south", "TAKE #2", everyone, ["LIVE #3 south takeover"])
+  })
+}
+
+test "a live system that loses its connection keeps its turn until its heartbeat is due"
+    with scenarios {
+  with_standbys(script => {
+    others = all_but(["automation"])
+    close("automation")
+    script.expect_heard(others, ["DOWN automation"])
+    wait(400ms)
+    expect script.shorten(sign_in("automation"))
+      == ["LIVE #0 automation recovered", "DOWN automation", "UP spare", "UP tape", "OK automation"]
+    last_heartbeat = checkpoint().at
+    script.causes("automation", "HEARTBEAT #0", others, ["UP automation"])
+
+    close("automation")
+    script.expect_heard(others, ["DOWN automation"])
+    _ = script.beat(["spare", "tape"], "#0")
+    script.expect_timeout(last_heartbeat, others, ["LIVE #1 spare silence"])
+  })
+}
+
+test "a studio can sign off into dead air, and the next studio ends the alarm" with scenarios {
+  with_standbys(script => {
+    script.causes("north", "TAKE #0", everyone, ["LIVE #1 north takeover"])
+    for rank, name in reverse systems {
+      close(name)
+      script.expect_heard(all_but(systems[rank..]), ["DOWN {name}"])
+    }
+
+    studios = all_but(systems)
+    script.causes("north", "SIGNOFF #1", studios, ["LIVE #2 automation signoff", "DEADAIR #2"])
+    script.causes("south", "TAKE #2", studios, ["LIVE #3 south takeover"])
+    expect script.send("south", "STATUS")
+      == ["LIVE #3 south takeover", "DOWN automation", "DOWN spare", "DOWN tape", "OK"]
+    _ = sign_in("spare")
+    script.causes("spare", "HEARTBEAT #3", studios, ["UP spare"])
+  })
+}
+
+test "automation by itself falls silent into dead air, once, and recovers" with scenarios {
+  with_sources(options: ["--playout=automation", "--heartbeat-timeout=2s"], script => {
+    studios = all_but(systems)
+    script.causes("automation", "HEARTBEAT #0", studios, [
+      "UP automation",
+      "LIVE #1 automation recovered",
+    ])
+    last_heartbeat = script.beat(["automation"], "#1")
+    present = studios + ["automation"]
+    script.expect_timeout(last_heartbeat, present, [
+      "DOWN automation",
+      "LIVE #2 automation silence",
+      "DEADAIR #2",
+    ])
+    wait(10s)
+    script.expect_heard(present, [])
+
+    expect script.send("automation", "HEARTBEAT #1") == ["ERR stale"]
+    script.causes("automation", "OFFER #2 north", studios, ["OFFERED #3 north"])
+    expect script.send("automation", "STATUS")
+      == ["LIVE #2 automation silence", "DEADAIR #2", "OFFERED #3 north", "DOWN automation", "OK"]
+    script.causes("automation", "HEARTBEAT #2", studios, [
+      "UP automation",
+      "CANCELED #3 turn_ended",
+      "LIVE #4 automation recovered",
+    ])
+  })
+}
+
+test "a standby that hangs just before its turn goes down, and still has a whole timeout"
+    with scenarios {
+  with_standbys(script => {
+    last_heartbeat = script.beat(systems, "#0")
+    wait(1s)
+    switched_at = checkpoint().at
+    script.causes("automation", "SIGNOFF #0", everyone, ["LIVE #1 spare signoff"])
+    _ = script.beat(["automation", "tape"], "#1")
+    script.expect_timeout(last_heartbeat, everyone, ["DOWN spare"])
+    script.expect_timeout(switched_at, everyone, ["LIVE #2 automation silence"])
+  })
+}
+
+test "of the systems and studios that end dead air at once, exactly one goes on air"
+    with scenarios {
+  with_sources(options: playout_options, script => {
+    for name in ["spare", "tape"] { _ = sign_in(name) }
+    heard = simulate(only: [], () => tasks.map(everyone, name => {
+      script.send(name, if systems.has(name) { "HEARTBEAT #0" } else { "TAKE #0" })
+    }))
+
+    winner = everyone[heard.find_where(lines => lines.has("OK")) else panic("nobody won")]
+    notices: List<Text> = if systems.has(winner) {
+      ["UP {winner}", "LIVE #1 {winner} recovered"]
+    } else {
+      ["LIVE #1 {winner} takeover"]
+    }
+
+    for index, name in everyone {
+      reply = if name == winner { "OK" } else { "ERR stale" }
+      expect heard[index] + script.receive(name) == notices + [reply]
+    }
+  })
+}

@@ -37,6 +37,7 @@ data Model {
   turn: Int = 0,
   live: Name = :automation,
   cause: Text = "start",
+  is_dead_air: Bool,
   heartbeat_left: Int = 0,
   offer: Int = 0,  // This is 0 when there's no handover.
   offered_to: Name = :automation,
@@ -67,6 +68,7 @@ fn Model.switch(edit self, turn: Int, to: Name, cause: Str) {
   @next_turn = max(@next_turn, turn + 1)
   @live = to
   @cause = cause
+  @is_dead_air = false
   @heartbeat_left = heartbeat_seconds
   @announce("LIVE {turn} {to.name} {cause}")
 }
@@ -78,6 +80,10 @@ fn Model.standbys(self) -> List<Name> {
 fn Model.fall_back(edit self, cause: Str) {
   standbys = @standbys()
   @switch(@next_turn, standbys.first() else :automation, cause)
+  if standbys.is_empty() and not @systems.is_empty() {
+    @is_dead_air = true
+    @announce("DEADAIR {@turn}")
+  }
 }
 
 fn Model.tick(edit self) {
@@ -88,7 +94,8 @@ fn Model.tick(edit self) {
     if left == 1 { @go_down(name) } else { @up_left[name] = left - 1 }
   }
 
-  if @is_studio(@live) and @heartbeat_left == 0 { @fall_back("silence") }
+  is_watched = @is_studio(@live) or @systems.has(@live)
+  if is_watched and not @is_dead_air and @heartbeat_left == 0 { @fall_back("silence") }
   if @offer_left == 0 {
     @cancel(if @is_accepted { "unreleased" } else { "unanswered" })
   }
@@ -103,6 +110,7 @@ fn Model.disconnect(edit self, name: Name) {
 fn Model.connect(edit self, name: Name) {
   @disconnect(name)
   var text = "LIVE {@turn} {@live.name} {@cause}\n"
+  if @is_dead_air { text.add("DEADAIR {@turn}\n") }
   if @offer != 0 { text.add("OFFERED {@offer} {@offered_to.name}\n") }
   if @offer != 0 and @is_accepted { text.add("ACCEPTED {@offer} {@offered_to.name}\n") }
   for system in @systems {
@@ -133,6 +141,7 @@ fn Model.perform(edit self, sender: Name, verb: Verb, turn: Int, to: Name) {
       if not @systems.has(sender) { return }
       if not @up_left.has(sender) { @announce("UP {sender.name}") }
       @up_left[sender] = heartbeat_seconds
+      if @is_dead_air { @switch(@next_turn, sender, "recovered") }
     }
     :take_over => @switch(@next_turn, sender, "takeover")
     :signoff => @fall_back("signoff")
@@ -174,7 +183,11 @@ fn Pair.new(systems: [Name]) -> Pair {
   }
 
   first_air = Air(timeouts, systems.map(system => copy system.name), 0, now)
-  Pair { station: Station(first_air), model: Model { systems }, now }
+  Pair {
+    station: Station(first_air),
+    model: Model { systems, is_dead_air: not systems.is_empty() },
+    now,
+  }
 }
 
 fn Pair.connect(edit self, name: Name) {

@@ -53,6 +53,7 @@ pub spec fn words_of(notice: Notice) -> [u8] {
     :canceled(turn, reason) => "CANCELED {turn} {reason.name}"
     :up(source) => "UP {source}"
     :down(source) => "DOWN {source}"
+    :dead_air(turn) => "DEADAIR {turn}"
   }
 }
 
@@ -66,5 +67,6 @@ pub fn notice_line(notice: Notice) -> Text {
     :canceled(turn, reason) => "CANCELED {turn} {reason.name}"
     :up(source) => "UP {source}"
     :down(source) => "DOWN {source}"
+    :dead_air(turn) => "DEADAIR {turn}"
   }
 }

@@ -281,10 +281,12 @@ pub fn Station.answer(
     @air.live == old @air.live
   }
 
-  // Nothing can keep a presenter off the air while automation is live, and no handover survives.
+  // Nothing can keep a presenter off the air while a playout system is live, and no handover
+  // survives.
   claim if not (old self).has_ended(session)
       and (old @air).is_studio(sender)
       and not (old @air).is_studio(old @air.live.source)
+      and not (old @air).is_heartbeat_late(now)
       and request == :command(:take_over(old @air.live.turn)) {
     @air.live.source == sender
       and if old @air.handover is some(handover) { @air.is_over(handover.turn) }
