@@ -220,10 +220,13 @@ pub fn Station.drop_slow_clients(edit self, edit tx: Tx) {
   }
 }
 
+// Playout systems come first, best first, since that's the order for the notices of one moment.
 fn Station.slow_names(self) -> List<Text> {
   claim every name: Text { result.has(name) == @is_too_slow(name) }
 
-  @signed_in_names().filter(name => @clients.at(name).outbox.size > max_outbox_size)
+  systems = @air.playout.names
+  names = @signed_in_names().filter(name => @clients.at(name).outbox.size > max_outbox_size)
+  names.sorted_by(name => systems.find(name) else systems.size)
 }
 
 fn Station.remove_client(edit self, edit tx: Tx, name: Str) {

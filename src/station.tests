@@ -2,8 +2,8 @@ import ./air { Timeouts }
 
 const start = MonotonicTime.distant_past()
 
-fn new_station() -> Station {
-  Station { air: Air(Timeouts { heartbeat: 5s, accept: 3s, release: 2s }, [], 0, start) }
+fn new_station(systems: [Text] = []) -> Station {
+  Station { air: Air(Timeouts { heartbeat: 5s, accept: 3s, release: 2s }, systems, 0, start) }
 }
 
 // Handles a line at the given time since the start, and returns all that its sender is sent.
@@ -75,4 +75,48 @@ test "a studio is dropped at one byte over 64 KB, and that cancels an offer to i
     expect heard == "OFFERED 1 south\nOK\nCANCELED 1 disconnected\n"
     expect station.take_outbox(south) == Outbox { text: "BYE too_slow\n", is_last: true }
   }
+}
+
+// Signs in these playout systems, best first, and brings them up. The first is then live in turn 1.
+fn Station.bring_up(edit self, systems: [Text]) -> List<Session> {
+  var tx = Tx.for_test()
+  sessions = systems.map(name => @sign_in(edit tx, name))
+  for session in sessions { _ = @exchange(session, "HEARTBEAT {@air.live.turn}", 0s) }
+  for session in sessions { _ = @take_outbox(session) }
+  sessions
+}
+
+const three_systems: List<Text> = ["automation", "tape", "spare"]
+
+test "clients that are dropped together go down best first, before any handover is canceled" {
+  var station = new_station(three_systems), tx = Tx.for_test()
+  for name in ["south", "spare", "tape", "automation"] {
+    session = station.sign_in(edit tx, name)
+    _ = station.exchange(session, "HEARTBEAT {station.air.live.turn}", 0s)
+  }
+
+  north = station.sign_in(edit tx, "north")
+  for line in ["TAKE 1", "OFFER 2 south"] { _ = station.exchange(north, line, 0s) }
+  for name in three_systems + ["south"] { station.tell(edit tx, name, "x".repeat(65_536)) }
+  station.drop_slow_clients(edit tx)
+  expect station.take_outbox(north).text
+    == "DOWN automation\nDOWN tape\nDOWN spare\nCANCELED 3 disconnected\n"
+}
+
+test "the air doesn't fall to a standby whose time is up too, even if the timer hasn't run" {
+  var station = new_station(three_systems)
+  sessions = station.bring_up(three_systems)
+  heard = station.exchange(sessions[each(0..3)], each("HEARTBEAT 1", "SIGNOFF 1"), 5s)
+  expect heard
+    == "DOWN automation\nDOWN tape\nDOWN spare\n"
+      + "LIVE 2 automation silence\nDEADAIR 2\nERR stale\n"
+}
+
+test "a system goes down before an offer that lapses at the same moment" {
+  var station = new_station(three_systems), tx = Tx.for_test()
+  automation = station.bring_up(three_systems[..2])[0]
+  _ = station.sign_in(edit tx, "north")
+  for line in ["HEARTBEAT 1", "OFFER 1 north"] { _ = station.exchange(automation, line, 2s) }
+  expect station.exchange(automation, "HEARTBEAT 1", 5s - 1us) == "OK\n"
+  expect station.exchange(automation, "HEARTBEAT 1", 5s) == "DOWN tape\nCANCELED 2 unanswered\nOK\n"
 }
