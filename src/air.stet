@@ -81,6 +81,11 @@ pub type Air {
       and @is_studio(handover.to)
       and handover.to != @live.source
   }
+  claim @playout.names.is_empty() or @playout.names.has(automation)
+  // There's no alarm while a studio is live, or while any playout system is up.
+  claim if @live.is_dead_air {
+    @live.source == automation and @playout.names.has(automation) and @playout.is_all_down()
+  }
   // A turn that has ended, or whose offer was canceled, never comes back.
   claim every method { @last_turn >= old @last_turn }
   claim every method {
@@ -88,9 +93,11 @@ pub type Air {
       if (old self).is_over(turn) { @is_over(turn) }
     }
   }
-  // A turn's number always means the same source.
+  // A turn's number always means the same source, and the alarm only changes with the turn.
   claim every method {
-    if @live.turn == old @live.turn { @live.source == old @live.source }
+    if @live.turn == old @live.turn {
+      @live.source == old @live.source and @live.is_dead_air == old @live.is_dead_air
+    }
   }
   claim every method {
     @timeouts == old @timeouts and @playout.names == old @playout.names
@@ -263,11 +270,12 @@ pub fn Air.new(
   first_turn: Turn,
   now: MonotonicTime,
 ) -> Air {
+  proved require playout_names.is_empty() or playout_names.has(automation)
   claim result.live.source == automation and result.live.turn == first_turn
   claim result.handover is none and result.timeouts == timeouts
   claim result.playout.names == playout_names
   claim result.live.is_dead_air == (playout_names.size > 0)
-  claim every rank: Int { not result.playout.is_up(rank) }
+  claim result.playout.is_all_down()
 
   is_dead_air = not playout_names.is_empty()
   live = Live { turn: first_turn, source: automation, cause: :start, heard_at: now, is_dead_air }
@@ -346,16 +354,38 @@ pub fn Air.expire(edit self, now: MonotonicTime) -> List<Notice> {
   claim result == news(old self, self, (old self).lapse_reason(now))
   claim @history == old @history + result
 
+  // With `--playout`, whoever is left on air was heard from or started within the timeout, or else
+  // there's an alarm. And the air doesn't fall to a system that's silent while another isn't.
+  claim @playout.names.is_empty() or @live.is_dead_air or now - @live.heard_at < @timeouts.heartbeat
+  claim if @live.turn != old @live.turn and not @playout.is_all_down() {
+    @playout.was_heard_within(@live.source, @timeouts.heartbeat, now)
+  }
+
   downs = @playout.expire(@timeouts.heartbeat, now)
   @history = proof_only(@history + downs)
+  downs + @expire_turn(now)
+}
+
+fn Air.expire_turn(edit self, now: MonotonicTime) -> List<Notice> {
+  claim if (old self).is_heartbeat_late(now) {
+    @has_just_fallen_back(none, :silence, now) and @live.turn > old @last_turn
+  } else {
+    @live == old @live
+      and @handover == if (old self).is_handover_late(now) { none } else { old @handover }
+  }
+
+  claim @playout == old @playout
+  claim reports_switch(result, old @live, @live)
+  claim result == turn_news(old self, self, (old self).lapse_reason(now))
+  claim @history == old @history + result
 
   // A live system that's silent is down by now, so it can't follow itself as a standby.
   if @is_silent(now) {
-    return downs + @fall_back(@playout.best_standby(none), :silence, now)
+    return @fall_back(@playout.best_standby(none), :silence, now)
   }
 
-  if not @has_lapsed(now) { return downs }
-  downs + @cancel_handover(if @handover?.is_accepted == true { :unreleased } else { :unanswered })
+  if not @has_lapsed(now) { return [] }
+  @cancel_handover(if @handover?.is_accepted == true { :unreleased } else { :unanswered })
 }
 
 // Carries out a command, and returns what everyone has to be told.
@@ -380,6 +410,18 @@ pub fn Air.obey(edit self, sender: Str, command: Command, now: MonotonicTime) ->
 
   // A studio loses the air only by its own command.
   claim if @is_studio(old @live.source) and sender != old @live.source { @live == old @live }
+
+  // No playout system takes the air from another source, or extends its turn, except in dead air.
+  claim if not @is_studio(sender) and sender != old @live.source and not old @live.is_dead_air {
+    @live == old @live
+  }
+
+  // While any system is up, the air doesn't go to one that's silent.
+  claim if @live.turn != old @live.turn
+      and not @is_studio(@live.source)
+      and not @playout.is_all_down() {
+    @playout.was_heard_within(@live.source, @timeouts.heartbeat, now)
+  }
 
   // These are the only commands that change who is live, or put off the fallback.
   claim if @live != old @live {
@@ -489,6 +531,8 @@ pub fn Air.disconnect(edit self, source: Str) -> List<Notice> {
 }
 
 fn Air.record_playout(edit self, source: Str, heard_at: MonotonicTime?) -> List<Notice> {
+  proved require heard_at is none or not @live.is_dead_air
+
   notices = @playout.record(source, heard_at)
   @history = proof_only(@history + notices)
   notices
@@ -521,12 +565,15 @@ fn Air.handover_for(self, turn: Turn) -> Handover fails Refusal {
 }
 
 fn Air.fall_back(edit self, standby: Source?, cause: Cause, now: MonotonicTime) -> List<Notice> {
+  proved require standby is not none or @playout.is_all_down()
+
   if standby is some(name) { return @cut_to(name, cause, now) }
   @cut_to(automation, cause, now, is_dead_air: not @playout.names.is_empty())
 }
 
 // Puts the first system to come up during dead air on air.
 fn Air.recover(edit self, system: Str, now: MonotonicTime) -> List<Notice> {
+  @live.is_dead_air = false  // This comes first, since nothing may be up during an alarm.
   ups = @record_playout(system, now)
   ups + @cut_to(system, :recovered, now)
 }
@@ -539,6 +586,15 @@ fn Air.cut_to(
   now: MonotonicTime,
   is_dead_air: Bool = false,
 ) -> List<Notice> {
+  proved require if is_dead_air {
+    source == automation and @playout.names.has(automation) and @playout.is_all_down()
+  }
+
+  claim @live == Live { turn: @last_turn, source, cause, heard_at: now, is_dead_air }
+  claim @handover is none and @last_turn > old @last_turn and @playout == old @playout
+  claim reports_switch(result, old @live, @live)
+  claim result == turn_news(old self, self, :turn_ended) and @history == old @history + result
+
   var notices = @cancel_handover(:turn_ended)
   @last_turn += 1
   @live = Live { turn: @last_turn, source, cause, heard_at: now, is_dead_air }

@@ -54,6 +54,13 @@ fn main() {
     }
   }
 
+  // The playout systems are those that the option lists.
+  claim before Air.new(playout_names: used) {
+    any cli.read<Options> returned given {
+      any read_playout(option: option) returned names { option == given.playout and used == names }
+    }
+  }
+
   // The wait is one heartbeat timeout, and doesn't begin until a port has been reported.
   claim before startup.wait(time) {
     any cli.read<Options> returned given { time == given.heartbeat_timeout }
@@ -113,6 +120,16 @@ fn read_tokens() -> config.Tokens {
 
 // The messages show no name, in case it's a token that was put in the wrong place.
 fn read_playout(option: Text?, tokens: config.Tokens) -> List<Text> {
+  claim if succeeds {
+    if option is some(list) {
+      result == list.parts(',')
+        and result.first() == "automation"
+        and result.all_distinct(name => name)
+    } else {
+      result.is_empty()
+    }
+  }
+
   list = option else return []
   names = list.split(',').map(name => copy name)
   if names.first() != air.automation {

@@ -13,6 +13,21 @@ pub spec fn Playout.is_up(self, rank: Int) -> Bool {
   0 <= rank < @heard_at.size and @heard_at[rank] is not none
 }
 
+pub spec fn Playout.is_all_down(self) -> Bool {
+  every rank in 0..@heard_at.size { @heard_at[rank] is none }
+}
+
+pub spec fn Playout.was_heard_within(
+  self,
+  name: Str,
+  timeout: Duration,
+  now: MonotonicTime,
+) -> Bool {
+  any rank in 0..@names.size {
+    @names[rank] == name and @is_up(rank) and not @is_late(rank, timeout, now)
+  }
+}
+
 pub spec fn Playout.is_late(self, rank: Int, timeout: Duration, now: MonotonicTime) -> Bool {
   0 <= rank < @heard_at.size and @heard_at[rank] is some(time) and now - time >= timeout
 }
@@ -63,6 +78,9 @@ pub spec fn changes(before: Playout, after: Playout) -> [Notice] {
 }
 
 spec fn first_changes(before: Playout, after: Playout, count: Int) -> [Notice] {
+  claim if before.heard_at == after.heard_at { result.is_empty() }
+  claim result.filter(notice => notice is :live(_, _, _)).is_empty()
+
   if not 0 < count <= after.names.size { return [] }
   rank = count - 1
   earlier = first_changes(before, after, rank)
@@ -70,9 +88,22 @@ spec fn first_changes(before: Playout, after: Playout, count: Int) -> [Notice] {
   earlier + [if after.is_up(rank) { :up(after.names[rank]) } else { :down(after.names[rank]) }]
 }
 
+proof fn only_one_changes(before: Playout, after: Playout, rank: Int, count: Int) {
+  require 0 <= rank < after.names.size and 0 <= count <= after.names.size
+  require every other in 0..count { other == rank or after.is_up(other) == before.is_up(other) }
+  claim first_changes(before, after, count)
+    == if count <= rank or after.is_up(rank) == before.is_up(rank) {
+      []
+    } else {
+      [if after.is_up(rank) { :up(after.names[rank]) } else { :down(after.names[rank]) }]
+    }
+
+  if count > 0 { only_one_changes(before, after, rank, count - 1) }
+}
+
 pub fn Playout.new(take names: List<Text>) -> Playout {
   claim result.names == names
-  claim every rank: Int { not result.is_up(rank) }
+  claim result.is_all_down()
 
   heard_at: List<MonotonicTime?> = List.filled(names.size, none)
   Playout { names, heard_at }
@@ -111,19 +142,24 @@ pub fn Playout.record(edit self, name: Str, time: MonotonicTime?) -> List<Notice
   rank = @names.find(name) else return []
   was_down = @heard_at[rank] is none
   @heard_at[rank] = time
+  proof only_one_changes(old self, self, rank, @names.size)
   if was_down == (time is none) { [] } else { [@notice(rank)] }
 }
 
 pub fn Playout.expire(edit self, timeout: Duration, now: MonotonicTime) -> List<Notice> {
   claim expires(old self, self, timeout, now)
   claim result == changes(old self, self)
+  claim not @is_any_late(timeout, now)
+  claim if not (old self).is_any_late(timeout, now) { self == old self and result.is_empty() }
 
+  before = @heard_at
+  @heard_at =
+    before.map(heard => if heard is some(time) and now - time >= timeout { none } else { heard })
   var notices = List<Notice>()
-  for rank in 0..@names.size {
-    if @heard_at[rank] is some(time) and now - time >= timeout {
-      @heard_at[rank] = none
-      notices.push(:down(@names[rank]))
-    }
+  for rank, name in @names {
+    invariant notices == first_changes(old self, self, rank)
+
+    if @heard_at[rank] != before[rank] { notices.push(:down(name)) }
   }
 
   notices

@@ -95,6 +95,12 @@ spec fn news(before: Station, after: Station) -> [u8] {
   protocol.wording(after.air.history[min(before.air.history.size, after.air.history.size)..])
 }
 
+proof fn news_adds_up(first: Station, second: Station, third: Station) {
+  require first.air.history.is_prefix_of(second.air.history)
+  require second.air.history.is_prefix_of(third.air.history)
+  claim news(first, third) == news(first, second) + news(second, third)
+}
+
 // Everyone is sent the same news, and after it that one source is sent the reply.
 spec fn sends_news(before: Station, after: Station, name: Str, reply: [u8]) -> Bool {
   is_sent(before, after, name, news(before, after) + reply) and every other: Text {
@@ -324,11 +330,18 @@ pub fn Station.answer(
 
   if not @is_current(session) { return }
   @expire(edit tx, now)
+  spec expired = self
   match request else return @tell(edit tx, session.name, "ERR bad_command") {
     :status => @tell_status(edit tx, session.name)
     :command(command) => @obey(edit tx, session.name, command, now) catch refusal {
       return @tell(edit tx, session.name, "ERR {refusal.name}")
     }
+  }
+
+  // The news is that of the deadlines, and then that of the command.
+  proof news_adds_up(old self, expired, self)
+  prove if request is some(:command(_)) {
+    every name: Text { is_sent(old self, self, name, news(old self, self)) }
   }
 
   @tell(edit tx, session.name, "OK")
@@ -342,6 +355,10 @@ fn Station.obey(edit self, edit tx: Tx, name: Str, command: Command, now: Monoto
     identical(self, old self)
   } else {
     air.carries_out(old @air, @air, name, command, now)
+  }
+
+  claim if succeeds and command is :take_over(_) and old @air.handover is some(handover) {
+    @air.is_over(handover.turn)
   }
 
   claim keeps_sessions(old self, self)
@@ -363,6 +380,10 @@ pub fn Station.expire(edit self, edit tx: Tx, now: MonotonicTime) {
     @air.has_just_fallen_back(none, :silence, now)
   } else {
     @air.live == old @air.live
+  }
+
+  claim if old @air.handover is some(handover) {
+    @air.handover == handover or @air.is_over(handover.turn)
   }
 
   notices = @air.expire(now)
