@@ -1,7 +1,8 @@
 # Notes
 
 ## Open questions
-None.
+- Should the server refuse a `--playout` list whose status is over 64 KB? That takes over 900 systems,
+  and then every sign-in gets `BYE too_slow`. The ticket gives no limit, so README.md only warns.
 
 ## Rules that must always hold
 1. Exactly one source is live at every moment, and everyone is told of each switch, in the same order.

@@ -2,6 +2,7 @@
 
 A TCP line server that decides which of a radio station's sources is on air. Studios hand over to
 each other by offer, accept and release, and automation goes on air when the live studio goes quiet.
+It can also watch the automation, switch to a standby, and announce dead air.
 
 ## Running it
 Build it with `stet build`. Give each source a name and a secret token, and name one `automation`:
@@ -15,9 +16,16 @@ to 1,018 bytes. With any other, the server exits with code 2 before it takes its
 
 | Option | Default | How long |
 |-|-|-|
-| `--heartbeat-timeout` | `5s` | the live studio may go without a heartbeat |
+| `--heartbeat-timeout` | `5s` | the live studio, or a watched playout system, may go without a heartbeat |
 | `--accept-timeout` | `30s` | an offer may wait to be accepted |
 | `--release-timeout` | `60s` | an accepted offer may wait to be released |
+
+`--playout automation,spare,tape` lists the playout systems to watch, best first, as
+[described below](#playout-systems). The list has to begin with `automation`, which may stand alone,
+and each name has to be in TOKENS and appear once. Otherwise the server exits with code 2 before it
+takes its port. Without the option, `automation` is the only playout system and isn't watched: it
+needn't send heartbeats, and there are no `UP`, `DOWN` or `DEADAIR` notices. Any source that isn't a
+playout system is a studio.
 
 At every start, the server takes its port, and then waits for one heartbeat timeout before it signs
 anyone in. By then, a studio that was live under an earlier run has gone quiet. It prints
@@ -57,10 +65,10 @@ Lines end with LF or CR LF, and have at most 1,024 bytes. Each command gets one 
 | Command | From | What it does |
 |-|-|-|
 | `HELLO token` | anyone, as the first line | Signs in. The reply is `OK name`, after the status. |
-| `STATUS` | any source | Repeats the `LIVE` notice, and the notices of any unfinished handover. |
-| `HEARTBEAT turn` | the live source | Puts off the fallback. No other command does. Automation needn't send any. |
-| `TAKE turn` | a studio | Ends automation's turn and goes on air. That cancels any unfinished handover, and automation can't refuse it. |
-| `SIGNOFF turn` | the live studio | Gives the air back to automation. |
+| `STATUS` | any source | Gives `LIVE`, any `DEADAIR`, the notices of any unfinished handover, and then `UP` or `DOWN` for each watched system, best first. |
+| `HEARTBEAT turn` | the live source, or a watched system | The live source's puts off the fallback, and no other command does. A watched system's keeps it up, and ends dead air. |
+| `TAKE turn` | a studio | Ends a playout system's turn and goes on air. That cancels any unfinished handover, and the system can't refuse it. |
+| `SIGNOFF turn` | the live studio or watched system | Gives the air to the best other system that's up. If there's none, a studio's gives it to `automation`, and a system's is refused. |
 | `OFFER turn studio` | the live source | Offers the air to a studio that's connected. |
 | `ACCEPT offer` | that studio | Accepts the offer. The air doesn't change hands yet. |
 | `RELEASE offer` | the live source | Puts the studio that accepted on air. |
@@ -70,18 +78,24 @@ Everyone who is signed in gets these notices, in the same order:
 
 | Notice | Meaning |
 |-|-|
-| `LIVE turn source cause` | That source is on air. The cause is `start`, `takeover`, `handover`, `signoff` or `silence`. |
+| `LIVE turn source cause` | That source is on air. The cause is `start`, `takeover`, `handover`, `signoff`, `silence` or `recovered`. |
 | `OFFERED offer studio` | The live source has offered the air. |
 | `ACCEPTED offer studio` | The studio has accepted. |
 | `CANCELED offer reason` | The handover is off. The reason is `unanswered`, `unreleased`, `withdrawn`, `declined`, `disconnected` or `turn_ended`. |
+| `UP system`, `DOWN system` | That watched system has come up, or gone down. |
+| `DEADAIR turn` | No playout system is up to play that turn. The next `LIVE` ends the alarm. |
+
+Notices of one moment come in this order: `UP` or `DOWN`, best system first, then `CANCELED`, `LIVE`
+and `DEADAIR`.
 
 | `ERR` reason | Meaning |
 |-|-|
 | `bad_command` | The line isn't one of the commands. |
 | `stale` | The number isn't that of the current turn or offer. |
 | `not_yours` | The command has to come from another source. |
-| `not_a_studio` | Automation can't take over, sign off or be offered the air. |
-| `studio_live` | `TAKE` only works while automation is live. |
+| `not_a_studio` | A playout system can't take over or be offered the air. Unless it's watched, it can't sign off. |
+| `no_standby` | A watched system can't sign off while no other is up. |
+| `studio_live` | `TAKE` only works while a playout system is live. |
 | `already_live`, `not_connected` | The offer is to the sender, or to a studio that isn't signed in. |
 | `busy` | The offer comes while another handover is under way. |
 | `not_accepted`, `already_accepted` | The step is out of order. |
@@ -96,25 +110,73 @@ has to keep reading the replies. That notice may have been held up on the way, a
 cut off can't be told that it lost the air. So it should start at its first heartbeat's `OK`, and go
 quiet by itself once the heartbeat timeout has passed since it sent the last one that got an `OK`.
 
+## Playout systems
+Each system that `--playout` lists sends `HEARTBEAT turn` every second, on air or not, with the
+current turn's number. Any other number is `stale` and counts for nothing, so it should also send one
+after each `LIVE` notice. A system starts **down**. It's **up** from a heartbeat until the heartbeat
+timeout passes without another, or it's signed out, or it signs in again.
+
+A live system loses its turn to silence just as a studio does. When any live source goes silent or
+signs off, any handover is canceled, and the best other system that's up goes on air. A better one
+that comes back doesn't interrupt it, but the live one can give way with `SIGNOFF`.
+
+If none is up, `automation` goes live all the same, and everyone is told `DEADAIR`, once. The first
+turn after a start is dead air too. Such a turn never times out. The first system to come up goes on
+air at once, in a new turn, which cancels any handover. Here automation hangs with no standby up, and
+then spare steps in:
+
+    DOWN automation
+    LIVE 702 automation silence
+    DEADAIR 702
+    > HEARTBEAT 702
+    UP spare
+    LIVE 703 spare recovered
+    OK
+    > HEARTBEAT 703
+    OK
+
+**A watched system should start and go quiet as a studio does, counting only heartbeats of its own
+turn.** It starts at the first `OK` for a heartbeat with that turn's number, and goes quiet by itself
+once the heartbeat timeout has passed since it sent the last such one that got an `OK`. An off-air
+heartbeat's `OK` doesn't count, and nor does that of the one that ends dead air, even automation's.
+So above, spare starts at the second `OK`. **The price is that nothing plays while the server is
+down.**
+
+The status has a line for each system, and has to fit in the 64 KB that may wait for a client. That's
+about 900 systems with the longest names. With more, every sign-in gets `BYE too_slow`.
+
 ## What's proved
 **Who is on air** (src/air.stet, whose state has room for just one live source)
-- A studio goes on air only by taking over automation's current turn, or when the live source
+- A studio goes on air only by taking over a playout system's current turn, or when the live source
   releases an offer that it made and that studio accepted.
-- While automation is live, a signed-in studio's `TAKE` of that turn always puts it on air, with a
-  new number. A handover that this cancels can never be completed.
+- While a playout system is live, a signed-in studio's `TAKE` of that turn always puts it on air,
+  with a new number, unless the turn has already timed out. A handover that this cancels can never
+  be completed.
 - No other source's command, no disconnection and no lapsed offer takes a studio off the air.
-- Once the live studio has been silent for the timeout, applying the deadlines puts automation on
-  air and cancels any handover. Short of that, it cancels a handover if its time is up, and not
-  before. No command is carried out until the deadlines have been applied.
+- Once the live studio or watched system has been silent for the timeout, outside dead air, applying
+  the deadlines ends its turn and cancels any handover. Short of that, it cancels a handover if its
+  time is up, and not before. No command is carried out until the deadlines have been applied.
 - Only the live source's own heartbeat extends its turn.
 - Each command that acts on the air works just when the table above allows it, and does what the
   table says. A refused command changes nothing.
 - A turn that has ended or an offer that was canceled never comes back, and any command about it is
   refused.
-- Each switch, offer, acceptance and canceled handover produces exactly one notice, with the right
-  number, source and reason, and there are no others. The status gives the live source and the steps
-  that any handover has had.
+- Each switch, offer, acceptance, canceled handover, dead-air turn and change between up and down
+  produces exactly one notice, with the right number, source and reason, and there are no others.
+  Those of one command, one sign-out or one look at the deadlines come in the order above. The status
+  is just what the table says.
 - The time that the timer is given is that of the next deadline.
+
+**Standbys and dead air** (src/air.stet and src/playout.stet)
+- A system starts down, and only its own heartbeat with the current number brings it up. Applying
+  the deadlines takes down just those that have been silent for the timeout.
+- When a system's connection is signed out or replaced, it goes down, and no other does.
+- After silence, the best system that's still up goes on air, and after a sign-off, the best other
+  one. If there's none, `automation` does, and with `--playout` that turn is dead air.
+- With `--playout`, once the deadlines are applied, the turn is dead air, or else it began or had
+  its source's own heartbeat within the timeout.
+- There's no dead air while any system is up, or while a studio is live.
+- Outside dead air, no off-air system's command ends or extends the live source's turn.
 
 **Who may act, and who is told** (src/station.stet and src/talk.stet)
 - A connection is signed in only under the name that the token check returned. Until then, all that
@@ -133,6 +195,8 @@ quiet by itself once the heartbeat timeout has passed since it sent the last one
 **Starting** (src/main.stet and src/startup.stet)
 - No token is checked, and so nobody is signed in, until the server has slept for one heartbeat
   timeout. That it has its port by the start of that sleep is only tested.
+- The watched systems are those that `--playout` lists, in order, with `automation` first and none
+  twice.
 - Each timeout is the one that its option gives, and the first turn is drawn from 10^12 numbers. So
   it's very unlikely, though not impossible, that a number from before a restart is current again.
 
@@ -144,13 +208,18 @@ happens.
 - Parsing lines, which reason an `ERR` gives, and whether an ended session is told `BYE replaced` or
   `BYE too_slow`.
 - That the timer wakes on time, and that a connection is woken when it has output.
+- That a live system is down by the time it loses the air to silence, so that it isn't its own
+  standby. That relies on the clock never going back.
+- That a system which is dropped as too slow goes down, and the order of the notices when several
+  clients are dropped at once.
 - That a connection which ends is signed out, and the listener's own goodbyes, such as `BYE idle`.
 - That slow, flooding and idle clients hold nobody up, that memory suffices for a crowd of them, and
   the 60-second limits.
 - That wrong tokens are refused and limited, and that no token is logged or sent to a source.
 - That a studio is off air before a restarted server tells anyone who is live, that the wait ends
   with `listening on`, and that a signal or a port that's in use ends the program without waiting.
-- The default timeouts, and that bad settings are refused, including a token of the wrong size.
+- The default timeouts, and that bad settings are refused, including a token of the wrong size and
+  a playout system that isn't in TOKENS.
 
 src/main.tests runs the whole server on a simulated network, src/model.tests compares it with a
 plain model on generated sessions, and test/ runs the built program under load.
@@ -159,7 +228,7 @@ Three things are checked at run time, and would panic: that a client's row exist
 up, that the turn and session counters don't overflow, and that the port is known after the wait.
 
 ## The source
-- **air.stet** decides who is on air.
+- **air.stet** decides who is on air, and **playout.stet** tracks which playout systems are up.
 - **station.stet** holds the air and each client's outbox.
 - **protocol.stet** parses and words the lines.
 - **talk.stet** handles one connection, and **timer.stet** applies the deadlines.

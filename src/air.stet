@@ -273,7 +273,7 @@ pub fn Air.new(
   proved require playout_names.is_empty() or playout_names.has(automation)
   claim result.live.source == automation and result.live.turn == first_turn
   claim result.handover is none and result.timeouts == timeouts
-  claim result.playout.names == playout_names
+  claim result.playout.names.value == playout_names
   claim result.live.is_dead_air == (playout_names.size > 0)
   claim result.playout.is_all_down()
 

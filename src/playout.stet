@@ -3,7 +3,7 @@
 import ./air { Notice }
 
 pub type Playout {
-  pub readonly names: List<Text>,
+  pub readonly names: Frozen<List<Text>>,  // Each change to the station would copy a plain list.
   pub readonly heard_at: List<MonotonicTime?>,  // Each one's last heartbeat, or none if it's down.
 }
   claim @heard_at.size == @names.size
@@ -102,11 +102,11 @@ proof fn only_one_changes(before: Playout, after: Playout, rank: Int, count: Int
 }
 
 pub fn Playout.new(take names: List<Text>) -> Playout {
-  claim result.names == names
+  claim result.names.value == names
   claim result.is_all_down()
 
   heard_at: List<MonotonicTime?> = List.filled(names.size, none)
-  Playout { names, heard_at }
+  Playout { names: Frozen.of(names), heard_at }
 }
 
 pub fn Playout.status(self) -> List<Notice> {

@@ -4,6 +4,7 @@ import clock
 import shared_state { SharedState, Table, Tx, Visitor }
 import tasks
 import ./air { Air, Command, Notice, Refusal, Turn }
+import ./playout
 import ./protocol { Request }
 
 pub const max_outbox_size = 64 << 10  // A client that falls further behind is signed out.
@@ -127,6 +128,11 @@ spec fn disconnects(before: Air, after: Air, name: Str) -> Bool {
   after.live == before.live and after.handover == if is_to_source { none } else { before.handover }
 }
 
+// If that source is a playout system, it's now down. The others are as they were.
+spec fn goes_down(before: Air, after: Air, name: Str) -> Bool {
+  playout.records(before.playout, after.playout, name, none)
+}
+
 pub fn Station.new(air: Air) -> Station {
   proved require air.handover is none
   claim every name: Text { result.session_id(name) is none }
@@ -166,7 +172,7 @@ pub fn Station.sign_in(edit self, edit tx: Tx, name: Str) -> Session {
   claim if (old self).session_id(name) is none {
     @air == old @air
   } else {
-    disconnects(old @air, @air, name)
+    disconnects(old @air, @air, name) and goes_down(old @air, @air, name)
   }
 
   claim every other: Text {
@@ -193,6 +199,7 @@ pub fn Station.sign_out(edit self, edit tx: Tx, session: Session) {
     @session_id(session.name) is none
       and keeps_others(old self, self, session.name)
       and disconnects(old @air, @air, session.name)
+      and goes_down(old @air, @air, session.name)
   }
 
   if @is_current(session) { @remove_client(edit tx, session.name) }
@@ -242,7 +249,7 @@ fn Station.remove_client(edit self, edit tx: Tx, name: Str) {
   claim if (old self).session_id(name) is none {
     @air == old @air
   } else {
-    disconnects(old @air, @air, name)
+    disconnects(old @air, @air, name) and goes_down(old @air, @air, name)
   }
 
   if not @clients.has(name) { return }
