@@ -1,8 +1,10 @@
 # Notes
 
 ## Open questions
-- Should the server refuse a `--playout` list whose status is over 64 KB? That takes over 900 systems,
-  and then every sign-in gets `BYE too_slow`. The ticket gives no limit, so README.md only warns.
+- Is a longer wait at each start acceptable? A studio that `--studio-timeout` lists plays on through
+  a restart until its own timeout is up, so to keep rule 8, the server waits for the longest
+  heartbeat timeout that any source has. With `van=20s`, nobody can sign in for 20 seconds, even if
+  van wasn't on air. The ticket doesn't mention restarts.
 
 ## Rules that must always hold
 1. Exactly one source is live at every moment, and everyone is told of each switch, in the same order.
@@ -17,19 +19,23 @@
 6. Nobody can speak for a source without its token.
 7. A slow or broken client doesn't hold up the others, or the fallback.
 8. A studio or a watched playout system that follows README.md is off the air before a restarted
-   server, with the same heartbeat timeout, tells anyone who is live.
+   server, with the same heartbeat timeouts, tells anyone who is live.
 9. While a playout system is live, a signed-in studio can always take the air, and a handover that
    this cancels can never be completed.
 10. The server never runs with a token of under 16 bytes or over 1,018.
-11. With `--playout`, no source stays live for a heartbeat timeout without a heartbeat of its own,
+11. With `--playout`, no source stays live for its heartbeat timeout without a heartbeat of its own,
     unless everyone has been told `DEADAIR` for that turn.
 12. While any playout system is up, there's no dead-air alarm, and the air never falls to one that's
     down.
 13. No playout system takes the air from a source that keeps up its heartbeats and hasn't signed off.
+14. A studio loses the air to silence when its own timeout is up, and never sooner. That's the one
+    that `--studio-timeout` gives it, or else `--heartbeat-timeout`.
+15. One studio's timeout never changes how long another source may go without a heartbeat.
+16. The server never runs with more than 200 playout systems.
 
 ## Other rules
 - A message that the server reads exactly at its deadline is late.
-- A new turn has a whole heartbeat timeout from its start.
+- A new turn has the whole of its source's heartbeat timeout from its start.
 - Without `--playout`, automation stays live whether or not it's connected, and is told the status
   when it signs in.
 - A live studio or watched playout system whose connection ends stays on air until its heartbeat is
@@ -44,6 +50,7 @@
 - A handover is canceled when the studio that was offered the air is signed out, or signs in again.
 - After 30 wrong tokens, a public address gets `BYE try_later`, with one more try every 2 seconds.
   Local and private addresses aren't limited, and nor is a token of 16 bytes or more.
+- If an option is given twice, only the last counts, so two `--studio-timeout` lists aren't joined.
 - A first line that ends after the wait at the start is answered as usual, even if its connection
   was made during the wait. A client can still get `BYE idle`, `full` or `shutdown` during the wait.
 - Once a shutdown has begun, a heartbeat gets `BYE shutdown` in place of a reply.
