@@ -22,10 +22,10 @@ to 1,018 bytes. With any other, the server exits with code 2 before it takes its
 
 `--playout automation,spare,tape` lists the playout systems to watch, best first, as
 [described below](#playout-systems). The list has to begin with `automation`, which may stand alone,
-and each name has to be in TOKENS and appear once. Otherwise the server exits with code 2 before it
-takes its port. Without the option, `automation` is the only playout system and isn't watched: it
-needn't send heartbeats, and there are no `UP`, `DOWN` or `DEADAIR` notices. Any source that isn't a
-playout system is a studio.
+and each name has to be in TOKENS and appear once. It can have at most 200 systems, counting
+`automation`. Otherwise the server exits with code 2 before it takes its port. Without the option,
+`automation` is the only playout system and isn't watched: it needn't send heartbeats, and there are
+no `UP`, `DOWN` or `DEADAIR` notices. Any source that isn't a playout system is a studio.
 
 At every start, the server takes its port, and then waits for one heartbeat timeout before it signs
 anyone in. By then, a studio that was live under an earlier run has gone quiet. It prints
@@ -141,9 +141,6 @@ once the heartbeat timeout has passed since it sent the last such one that got a
 heartbeat's `OK` doesn't count, and nor does that of the one that ends dead air, even automation's.
 So above, spare starts at the second `OK`. **The price is that nothing plays while the server is
 down.**
-
-The status has a line for each system, and has to fit in the 64 KB that may wait for a client. That's
-about 900 systems with the longest names. With more, every sign-in gets `BYE too_slow`.
 
 ## What's proved
 **Who is on air** (src/air.stet, whose state has room for just one live source)

@@ -35,6 +35,9 @@ claim never uses station.Station.expire except [timer.run, station.Station.answe
 // Nothing can add to an outbox without dropping the clients that have fallen too far behind.
 claim never uses shared_state.change except [station.change, talk.take_outbox]
 
+// The status has a line for each, and has to fit in a client's outbox.
+const max_playout_systems = 200
+
 data Options is cli.Cli {
   listen: net.Address,  // where studios and automation connect
   heartbeat_timeout: Timeout = 5s,  // how long a source may go without a heartbeat
@@ -125,6 +128,7 @@ fn read_playout(option: Text?, tokens: config.Tokens) -> List<Text> {
       result == list.parts(',')
         and result.first() == "automation"
         and result.all_distinct(name => name)
+        and result.size <= 200
     } else {
       result.is_empty()
     }
@@ -134,6 +138,10 @@ fn read_playout(option: Text?, tokens: config.Tokens) -> List<Text> {
   names = list.split(',').map(name => copy name)
   if names.first() != air.automation {
     fail config.exit_error(2, "--playout has to begin with `automation`")
+  }
+
+  if names.size > max_playout_systems {
+    fail config.exit_error(2, "--playout can list at most {max_playout_systems} systems")
   }
 
   if not names.all(name => tokens.has(name)) {

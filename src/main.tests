@@ -941,6 +941,23 @@ test "the server doesn't start with a bad list of playout systems" with scenario
   })
 }
 
+test "the server starts with 200 playout systems, and not with 201" with scenarios {
+  listed = List.filled_by(201, rank => if rank == 0 { "automation" } else { "system-{rank}" })
+  tokens = listed.map(name => "{name}:{token(name)}").join(",")
+  command = "TOKENS='{tokens}' --listen 127.0.0.1:8090 --playout"
+  scenarios.run(main, autostart: false, () => {
+    server = start_command("{command} {listed[..200].join(",")}")
+    expect becomes_true(10s, () => server.stdout() != "")
+    expect sign_in("automation")[2..]
+      == listed[..200].map(name => "DOWN {name}") + ["OK automation"]
+
+    // The first has the port, so a server that tried to take it would exit with 1.
+    refused = start_command("{command} {listed.join(",")}")
+    expect refused.wait_for_exit(100ms) == 2
+    expect refused.stderr() == "error: --playout can list at most 200 systems\n"
+  })
+}
+
 test "without --playout, automation isn't watched, and any other source is a studio"
     with scenarios {
   with_sources(options: ["--heartbeat-timeout=2s"], script => {

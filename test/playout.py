@@ -1,5 +1,5 @@
 #!/usr/bin/env python3
-"""Tries the built server with a long list of playout systems, on real sockets and a real clock."""
+"""Tries the built server with the longest list of playout systems, on real sockets and a real clock."""
 import os
 import socket
 import subprocess
@@ -7,7 +7,7 @@ import time
 
 PORT = int(os.environ["PORT"])
 HEARTBEAT_SECONDS = 4
-SYSTEMS = ["automation", *(f"{index:064}" for index in reversed(range(200)))]
+SYSTEMS = ["automation", *(f"{index:064}" for index in reversed(range(199)))]
 
 
 def token(name):
