@@ -15,7 +15,11 @@ pub data Timeouts {
   heartbeat: Timeout,  // How long a source may go without a heartbeat.
   accept: Timeout,     // How long an offer may wait to be accepted.
   release: Timeout,    // How long an accepted offer may wait to be released.
+  // What these studios have in place of `heartbeat`. Each change would copy a plain map.
+  studios: Frozen<Map<Source, Timeout>> = Frozen.of(Map()),
 }
+
+fn Timeouts.heartbeat_for(self, source: Str) -> Timeout { @studios.get(source) else @heartbeat }
 
 pub type Command =
   | heartbeat(Turn)                // The live source, or a playout system, is still there.
@@ -119,7 +123,12 @@ pub spec fn Air.is_heartbeat_late(self, now: MonotonicTime) -> Bool {
     @live.is_dead_air
   }
 
-  not is_exempt and now - @live.heard_at >= @timeouts.heartbeat
+  not is_exempt and now - @live.heard_at >= @silence_allowed(@live.source)
+}
+
+spec fn Air.silence_allowed(self, source: Str) -> Duration {
+  if @is_studio(source) and @timeouts.studios.get(source) is some(own) { return own }
+  @timeouts.heartbeat
 }
 
 pub spec fn Air.is_handover_late(self, now: MonotonicTime) -> Bool {
@@ -319,7 +328,7 @@ pub fn Air.next_deadline(self) -> MonotonicTime? {
   down_at = @playout.oldest_heartbeat().map(time => time + @timeouts.heartbeat)
   deadline = earlier(lapses_at, down_at)
   if not @can_time_out() { return deadline }
-  earlier(deadline, @live.heard_at + @timeouts.heartbeat)
+  earlier(deadline, @live.heard_at + @timeouts.heartbeat_for(@live.source))
 }
 
 fn earlier(first: MonotonicTime?, second: MonotonicTime?) -> MonotonicTime? {
@@ -354,9 +363,11 @@ pub fn Air.expire(edit self, now: MonotonicTime) -> List<Notice> {
   claim result == news(old self, self, (old self).lapse_reason(now))
   claim @history == old @history + result
 
-  // With `--playout`, whoever is left on air was heard from or started within the timeout, or else
+  // With `--playout`, whoever is left on air was heard from or started within its timeout, or else
   // there's an alarm. And the air doesn't fall to a system that's silent while another isn't.
-  claim @playout.names.is_empty() or @live.is_dead_air or now - @live.heard_at < @timeouts.heartbeat
+  claim @playout.names.is_empty()
+    or @live.is_dead_air
+    or now - @live.heard_at < @silence_allowed(@live.source)
   claim if @live.turn != old @live.turn and not @playout.is_all_down() {
     @playout.was_heard_within(@live.source, @timeouts.heartbeat, now)
   }
@@ -406,7 +417,9 @@ pub fn Air.obey(edit self, sender: Str, command: Command, now: MonotonicTime) ->
 
   // A message about a turn that is over is refused, and so is any from a studio that went silent.
   claim if (old self).is_over(turn_of(command)) { fails }
-  claim if @is_studio(old @live.source) { now - old @live.heard_at < @timeouts.heartbeat }
+  claim if @is_studio(old @live.source) {
+    now - old @live.heard_at < @silence_allowed(old @live.source)
+  }
 
   // A studio loses the air only by its own command.
   claim if @is_studio(old @live.source) and sender != old @live.source { @live == old @live }
@@ -544,7 +557,7 @@ fn Air.can_time_out(self) -> Bool {
 }
 
 fn Air.is_silent(self, now: MonotonicTime) -> Bool {
-  @can_time_out() and now - @live.heard_at >= @timeouts.heartbeat
+  @can_time_out() and now - @live.heard_at >= @timeouts.heartbeat_for(@live.source)
 }
 
 fn Air.has_lapsed(self, now: MonotonicTime) -> Bool {

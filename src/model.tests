@@ -1,7 +1,7 @@
 // Compares the station with a plain model of README.md's protocol, which shares no code with it.
 // The model only speaks text, and counts its deadlines down in whole seconds.
 import shared_state { Tx }
-import ./air { Air, Timeouts }
+import ./air { Air, Timeout, Timeouts }
 import ./protocol
 import ./station { Session, Station }
 
@@ -21,6 +21,11 @@ fn systems_of(setup: Setup) -> List<Name> {
   }
 }
 
+// What `--studio-timeout` lists, in seconds. These can be over, under or equal to the usual
+// timeout.
+type OwnSeconds = Int where 1 <= it <= 9
+data OwnTimeouts { north: OwnSeconds?, south: OwnSeconds? }
+
 table Verb  | word: Str {
   heartbeat | "HEARTBEAT"
   take_over | "TAKE"
@@ -33,6 +38,7 @@ table Verb  | word: Str {
 
 data Model {
   systems: List<Name>,
+  own_timeouts: OwnTimeouts,
   up_left: Map<Name, Int> = Map(),  // This has an entry for each system that's up.
   turn: Int = 0,
   live: Name = :automation,
@@ -53,6 +59,14 @@ fn Model.announce(edit self, line: Str) {
 
 fn Model.is_studio(self, name: Name) -> Bool { name != :automation and not @systems.has(name) }
 
+fn Model.seconds_for(self, name: Name) -> Int {
+  match name {
+    :north => @own_timeouts.north else heartbeat_seconds
+    :south => @own_timeouts.south else heartbeat_seconds
+    else => heartbeat_seconds
+  }
+}
+
 fn Model.go_down(edit self, name: Name) {
   if @up_left.swap_remove(name) is not none { @announce("DOWN {name.name}") }
 }
@@ -69,7 +83,7 @@ fn Model.switch(edit self, turn: Int, to: Name, cause: Str) {
   @live = to
   @cause = cause
   @is_dead_air = false
-  @heartbeat_left = heartbeat_seconds
+  @heartbeat_left = @seconds_for(to)
   @announce("LIVE {turn} {to.name} {cause}")
 }
 
@@ -137,7 +151,7 @@ fn Model.allows(self, sender: Name, verb: Verb, turn: Int, to: Name) -> Bool {
 fn Model.perform(edit self, sender: Name, verb: Verb, turn: Int, to: Name) {
   match verb {
     :heartbeat => {
-      if sender == @live { @heartbeat_left = heartbeat_seconds }
+      if sender == @live { @heartbeat_left = @seconds_for(sender) }
       if not @systems.has(sender) { return }
       if not @up_left.has(sender) { @announce("UP {sender.name}") }
       @up_left[sender] = heartbeat_seconds
@@ -174,18 +188,22 @@ type Pair {
   now: MonotonicTime,
 }
 
-fn Pair.new(systems: [Name]) -> Pair {
+fn Pair.new(systems: [Name], own_timeouts: OwnTimeouts) -> Pair {
   now = MonotonicTime.distant_past()
+  var studios = Map<Text, Timeout>()
+  if own_timeouts.north is some(seconds) { studios["north"] = seconds * 1s }
+  if own_timeouts.south is some(seconds) { studios["south"] = seconds * 1s }
   timeouts = Timeouts {
     heartbeat: heartbeat_seconds * 1s,
     accept: accept_seconds * 1s,
     release: release_seconds * 1s,
+    studios: Frozen.of(studios),
   }
 
   first_air = Air(timeouts, systems.map(system => copy system.name), 0, now)
   Pair {
     station: Station(first_air),
-    model: Model { systems, is_dead_air: not systems.is_empty() },
+    model: Model { systems, own_timeouts, is_dead_air: not systems.is_empty() },
     now,
   }
 }
@@ -232,7 +250,7 @@ fn Pair.expect_same_output(edit self) {
   }
 }
 
-type Seconds = Int where 1 <= it <= 6
+type Seconds = Int where 1 <= it <= 10
 type Age = Int where 0 <= it <= 4
 
 type Step =
@@ -266,8 +284,8 @@ fn Pair.send_near_misses(edit self) {
   }
 }
 
-test "every client hears just what the model says" (steps: List<Step>) {
-  var pair = Pair(systems_of(each(Setup.all)))
+test "every client hears just what the model says" (own_timeouts: OwnTimeouts, steps: List<Step>) {
+  var pair = Pair(systems_of(each(Setup.all)), own_timeouts)
   for name in Name.all { pair.connect(name) }
   pair.expect_same_output()
   for step in steps {

@@ -1,9 +1,11 @@
-import ./air { Timeouts }
+import ./air { Timeout, Timeouts }
 
 const start = MonotonicTime.distant_past()
 
 fn new_station(systems: [Text] = []) -> Station {
-  Station { air: Air(Timeouts { heartbeat: 5s, accept: 3s, release: 2s }, systems, 0, start) }
+  studios = Frozen.of(Map.of_pairs<Text, Timeout>([("van", 8s), ("boat", 1s)]))
+  timeouts = Timeouts { heartbeat: 5s, accept: 3s, release: 2s, studios }
+  Station { air: Air(timeouts, systems, 0, start) }
 }
 
 // Handles a line at the given time since the start, and returns all that its sender is sent.
@@ -20,6 +22,16 @@ test "a heartbeat at the deadline is late, even if the timer hasn't run" {
   _ = station.exchange(north, "TAKE 0", 0s)
   expect station.exchange(north, "HEARTBEAT 1", 5s - 1us) == "OK\n"
   expect station.exchange(north, "HEARTBEAT 1", 10s - 1us)
+    == "LIVE 2 automation silence\nERR stale\n"
+}
+
+test "a listed studio's heartbeat is late at its own deadline, and no sooner" {
+  (name, timeout) = each(("van", 8s), ("boat", 1s))
+  var station = new_station(), tx = Tx.for_test()
+  studio = station.sign_in(edit tx, name)
+  _ = station.exchange(studio, "TAKE 0", 0s)
+  expect station.exchange(studio, "HEARTBEAT 1", timeout - 1us) == "OK\n"
+  expect station.exchange(studio, "HEARTBEAT 1", timeout * 2 - 1us)
     == "LIVE 2 automation silence\nERR stale\n"
 }
 
