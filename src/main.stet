@@ -44,6 +44,7 @@ data Options is cli.Cli {
   accept_timeout: Timeout = 30s,  // how long an offer may wait to be accepted
   release_timeout: Timeout = 60s,  // how long an accepted offer may wait to be released
   playout: Text?,  // the playout systems to watch, best first, as in automation,spare
+  studio_timeout: Text?,  // studios' own heartbeat timeouts, as in van=20s,boat=12s
 }
 
 // The exit code is 2 for a bad option or setting, and 1 for any other failure.
@@ -82,6 +83,7 @@ fn main() {
     heartbeat: options.heartbeat_timeout,
     accept: options.accept_timeout,
     release: options.release_timeout,
+    studios: Frozen.of(read_studio_timeouts(options.studio_timeout, tokens, playout_names)),
   }
 
   with Shared = station.new(Air(timeouts, playout_names, first_turn(), Clock.monotonic())),
@@ -150,6 +152,42 @@ fn read_playout(option: Text?, tokens: config.Tokens) -> List<Text> {
 
   if Set.of(names).size != names.size { fail config.exit_error(2, "--playout has a name twice") }
   names
+}
+
+// As with `--playout`, the messages show nothing that was given.
+fn read_studio_timeouts(
+  option: Text?,
+  tokens: config.Tokens,
+  playout_names: [Text],
+) -> Map<Text, Timeout> {
+  var timeouts = Map<Text, Timeout>()
+  list = option else return timeouts
+  for entry in list.split(',') {
+    (name, time) = entry.cut('=')
+    timeout = parse_timeout(time else "") else fail config.exit_error(
+      2,
+      "--studio-timeout takes names with times over zero, as in van=20s",
+    )
+
+    if not tokens.has(name) or name == air.automation or playout_names.has(name) {
+      fail config.exit_error(2, "each name in --studio-timeout has to be a studio in TOKENS")
+    }
+
+    if timeouts.has(name) {
+      fail config.exit_error(2, "--studio-timeout has a name twice")
+    }
+
+    timeouts[name] = timeout
+  }
+
+  timeouts
+}
+
+data TimeOption is cli.Cli { time: Timeout }
+
+// This takes just what the other options do. `time.parse_duration` takes more, such as 1500ns.
+fn parse_timeout(text: Str) -> Timeout? {
+  cli.parse<TimeOption>("airtime", ["--time={text}"]).time catch _ { none }
 }
 
 // `config.Tokens` keeps only hashes, so this reads both of the forms that `tokens_from_env` takes:

@@ -7,7 +7,7 @@ import server/scenarios {
   start_command, wait, write_bytes, write_bytes_until,
 }
 
-const names: List<Text> = ["automation", "north", "south", "east", "spare", "tape"]
+const names: List<Text> = ["automation", "north", "south", "east", "spare", "tape", "van", "boat"]
 
 fn token(name: Str) -> Text { "the-secret-token-of-{name}" }
 
@@ -1001,9 +1001,15 @@ fn Script.beat(self, senders: [Text], turn: Str) -> Int {
   sent_at
 }
 
-// Expects nothing until two seconds after that time, give or take 50 ms, and then the notices.
-fn Script.expect_timeout(self, since_ms: Int, listeners: [Text], notices: [Text]) {
-  time_left = Duration.from_ms(since_ms + 1850 - checkpoint().at)
+// Expects nothing until one timeout after that time, give or take 50 ms, and then the notices.
+fn Script.expect_timeout(
+  self,
+  since_ms: Int,
+  listeners: [Text],
+  notices: [Text],
+  timeout: Duration = 2s,
+) {
+  time_left = Duration.from_ms(since_ms - checkpoint().at) + timeout - 150ms
   expect time_left >= 0s
   wait(time_left)
   @expect_heard(listeners, [])
@@ -1240,5 +1246,88 @@ test "of the systems and studios that end dead air at once, exactly one goes on 
       reply = if name == winner { "OK" } else { "ERR stale" }
       expect heard[index] + script.receive(name) == notices + [reply]
     }
+  })
+}
+
+// Starts a server with these options, while another has the port. It exits with 2 if it refuses
+// them, and otherwise with 1.
+fn launch_second(options: Str) -> HostProcess {
+  _ = launch(5s)
+  wait(100ms)
+  start_command("TOKENS='{usual_tokens()}' --listen 127.0.0.1:8090 {options}")
+}
+
+test "the server doesn't start with a bad list of studio timeouts" with scenarios {
+  list = each(
+    "van",
+    "van=",
+    "van=0s",
+    "van=soon",
+    "van=8s,",
+    "van=8s,van=8s",
+    "nobody=8s",
+    "automation=8s",
+    "",
+    "=8s",
+    ",van=8s",
+    "van=8s=9s",
+    "van=8s, boat=1s",
+    "boat=1s,van=-8s",
+    "van=8s,boat=1s,van=9s",
+  )
+  scenarios.run(main, autostart: false, () => {
+    server = launch_second("--studio-timeout '{list}'")
+    expect server.wait_for_exit(100ms) == 2
+    expect server.stderr().contains("--studio-timeout")
+  })
+}
+
+test "a source can have its own timeout unless it's a playout system" with scenarios {
+  with_server(options: ["--studio-timeout=spare=8s"], () => {
+    expect sign_in("spare").last() == "OK spare"
+    server = launch_second("--studio-timeout spare=8s --playout automation,spare")
+    expect server.wait_for_exit(100ms) == 2
+    expect server.stderr() == "error: each name in --studio-timeout has to be a studio in TOKENS\n"
+  })
+}
+
+test "a studio's time is written as for the other options" with scenarios {
+  (time, is_valid) = each(
+    ("250ms", true),
+    ("1.5s", true),
+    ("1m30s", true),
+    ("PT5S", true),
+    ("1us", true),
+    ("8", false),
+    ("0", false),
+    (" 8s", false),
+    ("1500ns", false),
+    ("--help", false),
+  )
+  option = each("--heartbeat-timeout=", "--studio-timeout=van=")
+  scenarios.run(main, autostart: false, () => {
+    expect launch_second("'{option}{time}'").wait_for_exit(100ms) == if is_valid { 1 } else { 2 }
+  })
+}
+
+const own_timeouts: List<Text> = ["--heartbeat-timeout=2s", "--studio-timeout=van=8s,boat=1s"]
+const outside_crew: List<Text> = ["automation", "spare", "north", "van", "boat"]
+
+// Starts with all of `outside_crew` signed in, and automation live in turn #0.
+fn with_outside_crew(options: [Text] = [], scenario: fn(Script)) {
+  with_sources(options: own_timeouts + options, script => {
+    for name in ["spare", "van", "boat"] { _ = sign_in(name) }
+    scenario(script)
+  })
+}
+
+test "a listed studio outlasts a drop, and loses the air at its own timeout" with scenarios {
+  with_outside_crew(script => {
+    script.causes("van", "TAKE #0", outside_crew, ["LIVE #1 van takeover"])
+    _ = script.beat(["van"], "#1")
+    wait(6s)
+    last_heartbeat = script.beat(["van"], "#1")
+    script.expect_timeout(last_heartbeat, outside_crew, ["LIVE #2 automation silence"], 8s)
+    expect script.send("van", "HEARTBEAT #1") == ["ERR stale"]
   })
 }
