@@ -21,6 +21,13 @@ pub data Timeouts {
 
 fn Timeouts.heartbeat_for(self, source: Str) -> Timeout { @studios.get(source) else @heartbeat }
 
+// The longest that any source may go without a heartbeat.
+pub fn Timeouts.longest_heartbeat(self) -> Duration {
+  var longest = @heartbeat
+  for _, own in @studios { longest = max(longest, own) }
+  longest
+}
+
 pub type Command =
   | heartbeat(Turn)                // The live source, or a playout system, is still there.
   | take_over(Turn)                // A studio ends a playout system's turn, and goes on air.

@@ -65,9 +65,9 @@ fn main() {
     }
   }
 
-  // The wait is one heartbeat timeout, and doesn't begin until a port has been reported.
+  // The wait is the longest heartbeat timeout, and doesn't begin until a port has been reported.
   claim before startup.wait(time) {
-    any cli.read<Options> returned given { time == given.heartbeat_timeout }
+    any Air.new(timeouts: used) returned _ { time == used.longest_heartbeat() }
       and startup.Progress.set_port called
   }
 
@@ -96,7 +96,7 @@ fn main() {
       connection => talk.handle_connection(edit connection, tokens),
       talk.send_goodbye,
       background: () => {
-        startup.wait(timeouts.heartbeat, options.listen)
+        startup.wait(timeouts.longest_heartbeat(), options.listen)
         timer.run()
       },
     )

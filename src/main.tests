@@ -370,8 +370,26 @@ test "a restarted server signs nobody in for one heartbeat timeout" with scenari
 }
 
 // Starts a server that can be sent a signal, or run beside another.
-fn launch(heartbeat_timeout: Duration, tokens: Str = usual_tokens()) -> HostProcess {
-  start_command("TOKENS='{tokens}' --listen 127.0.0.1:8090 --heartbeat-timeout {heartbeat_timeout}")
+fn launch(
+  heartbeat_timeout: Duration,
+  tokens: Str = usual_tokens(),
+  options: Str = "",
+) -> HostProcess {
+  start_command(
+    "TOKENS='{tokens}' --listen 127.0.0.1:8090 --heartbeat-timeout {heartbeat_timeout} {options}"
+  )
+}
+
+test "the wait at the start is the longest heartbeat timeout that any source has" with scenarios {
+  (list, longest) = each(("van=8s,boat=1s", 8s), ("van=3s,boat=7s,north=4s", 7s), ("boat=1s", 2s))
+  scenarios.run(main, autostart: false, () => {
+    server = launch(2s, options: "--studio-timeout {list}")
+    wait(longest - 50ms)
+    expect server.stdout() == ""
+    expect sign_in("north") == ["BYE starting"]
+    wait(100ms)
+    expect server.stdout() == "listening on 127.0.0.1:8090\n"
+  })
 }
 
 // Signs north in and puts it on air, and returns its turn.
@@ -456,18 +474,22 @@ type Millis = Int where 1 <= it <= 4000
 type Stop = kill | terminate | interrupt
 type Activity = keeping_up | partway_through_a_line | behind_with_reading
 
-// North follows README.md: it's on air for a timeout from sending a heartbeat that gets an OK.
+// North follows README.md: it's on air for its timeout from sending a heartbeat that gets an OK.
 // It sends one just before the old run is stopped, and another some time after.
 test "however the server is restarted, a studio is off air before anyone is told who is live" (
   extra_timeout: Millis,
+  extra_own_timeout: Millis,
   stop: Stop,
   activity: Activity,
   downtime: Millis,
   heartbeat_delay: Millis,
 ) with scenarios {
+  usual_ms = 500 + extra_timeout
+  is_listed = each(false, true)
+  timeout_ms = if is_listed { 500 + extra_own_timeout } else { usual_ms }
+  options = if is_listed { "--studio-timeout north={timeout_ms}ms" } else { "" }
   scenarios.run(main, autostart: false, () => {
-    timeout_ms = 500 + extra_timeout
-    earlier = launch(timeout_ms * 1ms)
+    earlier = launch(usual_ms * 1ms, options: options)
     heartbeat = "HEARTBEAT {put_north_on_air(earlier)}\n"
     var on_air_until = checkpoint().at + timeout_ms
     expect send_text("north", heartbeat) == ["OK"]
@@ -491,8 +513,8 @@ test "however the server is restarted, a studio is off air before anyone is told
       },
       () => {
         wait(10ms + downtime * 1ms)  // The earlier run needs a moment to free its port.
-        _ = launch(timeout_ms * 1ms)
-        first_sign_in_within(timeout_ms * 1ms + 300ms)
+        _ = launch(usual_ms * 1ms, options: options)
+        first_sign_in_within(max(usual_ms, timeout_ms) * 1ms + 300ms)
       },
     )
     expect told_at is some(time) and time >= on_air_until

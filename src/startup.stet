@@ -1,4 +1,4 @@
-// The wait at each start. A studio may stay on air for one heartbeat timeout after an earlier run
+// The wait at each start. A studio may stay on air for its heartbeat timeout after an earlier run
 // last answered it, and that run may have had the port until this one got it.
 import net
 import server/listener
