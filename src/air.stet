@@ -23,6 +23,9 @@ fn Timeouts.heartbeat_for(self, source: Str) -> Timeout { @studios.get(source) e
 
 // The longest that any source may go without a heartbeat.
 pub fn Timeouts.longest_heartbeat(self) -> Duration {
+  claim result >= @heartbeat and every _, own in @studios { result >= own }
+  claim result == @heartbeat or any _, own in @studios { result == own }
+
   var longest = @heartbeat
   for _, own in @studios { longest = max(longest, own) }
   longest
@@ -93,6 +96,10 @@ pub type Air {
       and handover.to != @live.source
   }
   claim @playout.names.is_empty() or @playout.names.has(automation)
+  // Only a studio has a timeout of its own.
+  claim every name: Text {
+    if @timeouts.studios.has(name) { @is_studio(name) }
+  }
   // There's no alarm while a studio is live, or while any playout system is up.
   claim if @live.is_dead_air {
     @live.source == automation and @playout.names.has(automation) and @playout.is_all_down()
@@ -111,7 +118,7 @@ pub type Air {
     }
   }
   claim every method {
-    @timeouts == old @timeouts and @playout.names == old @playout.names
+    identical(@timeouts, old @timeouts) and @playout.names == old @playout.names
   }
   // Every change goes into the history, which the station has to pass on to everyone.
   claim every pub method {
@@ -287,6 +294,10 @@ pub fn Air.new(
   now: MonotonicTime,
 ) -> Air {
   proved require playout_names.is_empty() or playout_names.has(automation)
+  proved require every name: Text {
+    if timeouts.studios.has(name) { name != automation and not playout_names.has(name) }
+  }
+
   claim result.live.source == automation and result.live.turn == first_turn
   claim result.handover is none and result.timeouts == timeouts
   claim result.playout.names.value == playout_names
@@ -338,6 +349,24 @@ pub fn Air.next_deadline(self) -> MonotonicTime? {
   earlier(deadline, @live.heard_at + @timeouts.heartbeat_for(@live.source))
 }
 
+// Giving a studio its own timeout, or changing it, moves no deadline unless that studio is live.
+pub proof fn own_timeout_affects_no_other(
+  before: Air,
+  after: Air,
+  studio: Text,
+  now: MonotonicTime,
+) {
+  require after.live == before.live and after.live.source != studio
+  require after.handover == before.handover and after.playout == before.playout
+  require after.timeouts == Timeouts { ..before.timeouts, studios: after.timeouts.studios }
+  require every other: Text {
+    other == studio or after.timeouts.studios.get(other) == before.timeouts.studios.get(other)
+  }
+
+  claim after.is_heartbeat_late(now) == before.is_heartbeat_late(now)
+  claim after.is_overdue(now) == before.is_overdue(now)
+}
+
 fn earlier(first: MonotonicTime?, second: MonotonicTime?) -> MonotonicTime? {
   min(first else return second, second else return first)
 }
@@ -369,6 +398,12 @@ pub fn Air.expire(edit self, now: MonotonicTime) -> List<Notice> {
   claim reports_switch(result, old @live, @live)
   claim result == news(old self, self, (old self).lapse_reason(now))
   claim @history == old @history + result
+
+  // A listed studio is on air, with no alarm, for just as long as its own timeout isn't up.
+  claim if @timeouts.studios.get(old @live.source) is some(own) {
+    is_kept = @live.source == old @live.source and not @live.is_dead_air
+    is_kept == (now - old @live.heard_at < own)
+  }
 
   // With `--playout`, whoever is left on air was heard from or started within its timeout, or else
   // there's an alarm. And the air doesn't fall to a system that's silent while another isn't.

@@ -58,6 +58,14 @@ fn main() {
     }
   }
 
+  claim before Air.new(timeouts: used) {
+    any cli.read<Options> returned given {
+      any read_studio_timeouts(option: option) returned studios {
+        option == given.studio_timeout and used.studios.value == studios
+      }
+    }
+  }
+
   // The playout systems are those that the option lists.
   claim before Air.new(playout_names: used) {
     any cli.read<Options> returned given {
@@ -160,13 +168,32 @@ fn read_studio_timeouts(
   tokens: config.Tokens,
   playout_names: [Text],
 ) -> Map<Text, Timeout> {
+  claim if succeeds {
+    every name: Text {
+      if result.has(name) { name != "automation" and not playout_names.has(name) }
+    }
+  }
+
+  // Each entry gives its studio its time, and no other studio gets one.
+  claim if succeeds {
+    if option is some(list) {
+      holds_just(result, list.split(',').list())
+    } else {
+      result.is_empty()
+    }
+  }
+
   var timeouts = Map<Text, Timeout>()
   list = option else return timeouts
-  for entry in list.split(',') {
+  entries = list.split(',').list()
+  for done, entry in entries {
+    invariant holds_just(timeouts, entries[..done])
+
     (name, time) = entry.cut('=')
-    timeout = parse_timeout(time else "") else fail config.exit_error(
+    text = time else fail config.exit_error(2, "--studio-timeout takes a list of NAME=TIME")
+    timeout = parse_timeout(text) else fail config.exit_error(
       2,
-      "--studio-timeout takes names with times over zero, as in van=20s",
+      "each time in --studio-timeout has to be more than zero, as in 20s",
     )
 
     if not tokens.has(name) or name == air.automation or playout_names.has(name) {
@@ -181,6 +208,19 @@ fn read_studio_timeouts(
   }
 
   timeouts
+}
+
+spec fn holds_just(timeouts: Map<Text, Timeout>, entries: [Str]) -> Bool {
+  every entry in entries { gives(timeouts, entry) } and every name: Text {
+    if timeouts.has(name) {
+      any entry in entries { entry.cut('=').0 == name }
+    }
+  }
+}
+
+spec fn gives(timeouts: Map<Text, Timeout>, entry: Str) -> Bool {
+  (name, time) = entry.cut('=')
+  time is some(text) and timeouts.has(name) and timeouts.get(name) == parse_timeout(text)
 }
 
 data TimeOption is cli.Cli { time: Timeout }

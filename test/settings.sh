@@ -28,8 +28,9 @@ refuses 'in TOKENS' automation:automation-secret-token --playout automation,auto
 refuses twice automation:automation-secret-token --playout automation,automation
 
 with_van=automation:automation-secret-token,van:the-van-secret-token
-refuses 'with times' $with_van --studio-timeout ''
-refuses 'with times' $with_van --studio-timeout van=the-van-secret-token
+refuses 'takes a list' $with_van --studio-timeout ''
+refuses 'takes a list' $with_van --studio-timeout the-van-secret-token
+refuses 'each time' $with_van --studio-timeout van=the-van-secret-token
 refuses 'a studio in TOKENS' $with_van --studio-timeout the-van-secret-token=8s
 refuses 'a studio in TOKENS' $with_van --studio-timeout van=8s --playout automation,van
 refuses twice $with_van --studio-timeout van=8s,van=8s
