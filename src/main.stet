@@ -185,10 +185,7 @@ fn read_studio_timeouts(
 
   var timeouts = Map<Text, Timeout>()
   list = option else return timeouts
-  entries = list.split(',').list()
-  for done, entry in entries {
-    invariant holds_just(timeouts, entries[..done])
-
+  for entry in list.split(',') {
     (name, time) = entry.cut('=')
     text = time else fail config.exit_error(2, "--studio-timeout takes a list of NAME=TIME")
     timeout = parse_timeout(text) else fail config.exit_error(
