@@ -2,7 +2,8 @@
 
 A TCP line server that decides which of a radio station's sources is on air. Studios hand over to
 each other by offer, accept and release, and automation goes on air when the live studio goes quiet.
-It can also watch the automation, switch to a standby, and announce dead air.
+It can also watch the automation, switch to a standby, announce dead air, and give a studio on a poor
+link more time.
 
 ## Running it
 Build it with `stet build`. Give each source a name and a secret token, and name one `automation`:
@@ -27,12 +28,19 @@ and each name has to be in TOKENS and appear once. It can have at most 200 syste
 `automation` is the only playout system and isn't watched: it needn't send heartbeats, and there are
 no `UP`, `DOWN` or `DEADAIR` notices. Any source that isn't a playout system is a studio.
 
-At every start, the server takes its port, and then waits for one heartbeat timeout before it signs
-anyone in. By then, a studio that was live under an earlier run has gone quiet. It prints
-`listening on` when the wait is over. Nothing is saved, so a restart means a moment of silence, then
-automation is live, and a studio that was on air has to take it again. A restart with a shorter
-heartbeat timeout waits only for the shorter one, so a studio may still be on air after that. If
-you change the port, stop the earlier run first.
+`--studio-timeout van=20s,boat=12s` gives each studio that it lists a heartbeat timeout of its own,
+as [described below](#a-studio-on-a-poor-link). A time is written as for the other options, has to be
+more than zero, and may be longer or shorter than `--heartbeat-timeout`. Each name has to be a studio
+in TOKENS and appear once. With any other list, even an empty one, the server exits with code 2
+before it takes its port.
+
+At every start, the server takes its port, and then waits for the longest heartbeat timeout that any
+source has before it signs anyone in. **So with `van=20s`, every start takes 20 seconds.** By then, a
+studio that was live under an earlier run has gone quiet. It prints `listening on` when the wait is
+over. Nothing is saved, so a restart means a spell of silence, then automation is live, and a studio
+that was on air has to take it again. A restart that shortens a timeout, or drops a studio from the
+list, waits only for the new timeouts, so a studio may still be on air after that. If you change the
+port, stop the earlier run first.
 
 ## The protocol
 Each spell on air is a **turn**, with its own number. Commands name the turn that they're about, so
@@ -108,7 +116,22 @@ that doesn't count as a wrong token. The client should connect and try again, sa
 A studio should send a heartbeat as soon as a `LIVE` notice names it, and then every second, and it
 has to keep reading the replies. That notice may have been held up on the way, and a studio that's
 cut off can't be told that it lost the air. So it should start at its first heartbeat's `OK`, and go
-quiet by itself once the heartbeat timeout has passed since it sent the last one that got an `OK`.
+quiet by itself once its heartbeat timeout has passed since it sent the last one that got an `OK`.
+
+## A studio on a poor link
+A studio that `--studio-timeout` lists loses its turn to silence once its own timeout has passed
+since the turn's last heartbeat, or else since the turn began, whether or not it's still connected.
+Until then, its silence raises no alarm. Every other studio and every playout system keeps
+`--heartbeat-timeout`, and offers keep their own timeouts.
+
+**A listed studio should play on through a drop, and go quiet by its own timeout,** counted from when
+it sent the last heartbeat that got an `OK`. The server doesn't tell it that timeout, so set the same
+one at both ends.
+- If its connection ends, it should keep trying to sign in again. Signing in isn't a heartbeat, so
+  if the status still names its turn, it should send one at once.
+- It should go quiet sooner if a `LIVE` notice names another turn, or if the link drops while it's
+  waiting for the reply to a `RELEASE` or `SIGNOFF`, which may have been carried out.
+- With a short timeout, such as `1s`, it has to send heartbeats more often than every second.
 
 ## Playout systems
 Each system that `--playout` lists sends `HEARTBEAT turn` every second, on air or not, with the
@@ -150,9 +173,13 @@ down.**
   with a new number, unless the turn has already timed out. A handover that this cancels can never
   be completed.
 - No other source's command, no disconnection and no lapsed offer takes a studio off the air.
-- Once the live studio or watched system has been silent for the timeout, outside dead air, applying
+- Once the live studio or watched system has been silent for its timeout, outside dead air, applying
   the deadlines ends its turn and cancels any handover. Short of that, it cancels a handover if its
   time is up, and not before. No command is carried out until the deadlines have been applied.
+- Applying the deadlines takes a listed studio off the air just when its own timeout is up. Until
+  then it stays on, with no alarm.
+- Every other source has `--heartbeat-timeout`, and one studio's timeout moves no deadline during
+  another source's turn.
 - Only the live source's own heartbeat extends its turn.
 - Each command that acts on the air works just when the table above allows it, and does what the
   table says. A refused command changes nothing.
@@ -171,7 +198,7 @@ down.**
 - After silence, the best system that's still up goes on air, and after a sign-off, the best other
   one. If there's none, `automation` does, and with `--playout` that turn is dead air.
 - With `--playout`, once the deadlines are applied, the turn is dead air, or else it began or had
-  its source's own heartbeat within the timeout.
+  its source's own heartbeat within that source's timeout.
 - There's no dead air while any system is up, or while a studio is live.
 - Outside dead air, no off-air system's command ends or extends the live source's turn.
 
@@ -190,10 +217,13 @@ down.**
 - A connection passes each outbox that it takes to the listener's `send`, once and in order.
 
 **Starting** (src/main.stet and src/startup.stet)
-- No token is checked, and so nobody is signed in, until the server has slept for one heartbeat
-  timeout. That it has its port by the start of that sleep is only tested.
-- The watched systems are those that `--playout` lists, in order, with `automation` first and none
-  twice.
+- No token is checked, and so nobody is signed in, until the server has slept for the longest
+  heartbeat timeout that any source has. That it has its port by the start of that sleep is only
+  tested.
+- The watched systems are those that `--playout` lists, in order, with `automation` first, none
+  twice and at most 200 in all.
+- The sources with a timeout of their own are those that `--studio-timeout` lists, each with the time
+  that was read from its entry, and none is a playout system. Reading a time is only tested.
 - Each timeout is the one that its option gives, and the first turn is drawn from 10^12 numbers. So
   it's very unlikely, though not impossible, that a number from before a restart is current again.
 
@@ -215,8 +245,9 @@ happens.
 - That wrong tokens are refused and limited, and that no token is logged or sent to a source.
 - That a studio is off air before a restarted server tells anyone who is live, that the wait ends
   with `listening on`, and that a signal or a port that's in use ends the program without waiting.
-- The default timeouts, and that bad settings are refused, including a token of the wrong size and
-  a playout system that isn't in TOKENS.
+- The default timeouts, that good settings are accepted, and that bad ones are refused, including a
+  token of the wrong size, a playout system or listed studio that isn't in TOKENS, and a studio
+  that's listed twice.
 
 src/main.tests runs the whole server on a simulated network, src/model.tests compares it with a
 plain model on generated sessions, and test/ runs the built program under load.

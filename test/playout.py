@@ -7,6 +7,7 @@ import time
 
 PORT = int(os.environ["PORT"])
 HEARTBEAT_SECONDS = 4
+NORTH_SECONDS = 6  # This is north's own timeout.
 SYSTEMS = ["automation", *(f"{index:064}" for index in reversed(range(199)))]
 
 
@@ -36,14 +37,12 @@ def notices(word, names):
     return [f"{word} {name}" for name in names]
 
 
-def expect_one_timeout_since(started):
+def expect_one_timeout_since(started, seconds=HEARTBEAT_SECONDS):
     elapsed = time.monotonic() - started
-    assert HEARTBEAT_SECONDS <= elapsed < HEARTBEAT_SECONDS + 2, elapsed
+    assert seconds <= elapsed < seconds + 2, elapsed
 
 
-def the_last_standby_steps_in_when_all_the_others_hang():
-    systems = [Client(name) for name in SYSTEMS]
-    north = Client("north")
+def the_last_standby_steps_in_when_all_the_others_hang(systems, north):
     turn = north.first_turn + 1
     systems[0].send(f"HEARTBEAT {turn - 1}")
     north.expect("UP automation", f"LIVE {turn} automation recovered")
@@ -68,16 +67,28 @@ def the_last_standby_steps_in_when_all_the_others_hang():
     expect_one_timeout_since(standby_heard_at)
 
 
+def a_listed_studio_raises_no_alarm_until_its_own_timeout(north, turn):
+    taken_at = time.monotonic()
+    north.send(f"TAKE {turn}")
+    north.expect(f"LIVE {turn + 1} north takeover", "OK")
+    north.expect(f"LIVE {turn + 2} automation silence", f"DEADAIR {turn + 2}")
+    expect_one_timeout_since(taken_at, NORTH_SECONDS)
+
+
 def main():
     tokens = ",".join(f"{name}:{token(name)}" for name in ["north", *SYSTEMS])
     with open("server.log", "w") as log:
         server = subprocess.Popen(
             [os.environ["PROGRAM"], "--listen", f"127.0.0.1:{PORT}",
-             "--heartbeat-timeout", f"{HEARTBEAT_SECONDS}s", "--playout", ",".join(SYSTEMS)],
+             "--heartbeat-timeout", f"{HEARTBEAT_SECONDS}s", "--playout", ",".join(SYSTEMS),
+             "--studio-timeout", f"north={NORTH_SECONDS}s"],
             env={**os.environ, "TOKENS": tokens}, stdout=subprocess.PIPE, stderr=log)
     try:
         assert server.stdout.readline().startswith(b"listening on ")
-        the_last_standby_steps_in_when_all_the_others_hang()
+        systems = [Client(name) for name in SYSTEMS]
+        north = Client("north")
+        the_last_standby_steps_in_when_all_the_others_hang(systems, north)
+        a_listed_studio_raises_no_alarm_until_its_own_timeout(north, north.first_turn + 3)
         server.terminate()
         assert server.wait(10) == 0
     finally:
