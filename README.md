@@ -166,85 +166,96 @@ So above, spare starts at the second `OK`. **The price is that nothing plays whi
 down.**
 
 ## What's proved
-**Who is on air** (src/air.stet, whose state has room for just one live source)
+The proofs are about whom the server names as live. It can't stop a source's sound, so a source
+that's cut off may play over the next one until its own timeout is up.
+
+The server **checks the deadlines** before every command, which is proved, and whenever its timer
+wakes. The rules on timeouts below say what a check does. **That the timer runs and wakes on time,
+so that a fallback comes when nobody sends anything, is only tested.**
+
+**Who is on air** (src/air.stet)
+- The server has just one live source at a time.
 - A studio goes on air only by taking over a playout system's current turn, or when the live source
   releases an offer that it made and that studio accepted.
 - While a playout system is live, a signed-in studio's `TAKE` of that turn always puts it on air,
   with a new number, unless the turn has already timed out. A handover that this cancels can never
   be completed.
 - No other source's command, no disconnection and no lapsed offer takes a studio off the air.
-- Once the live studio or watched system has been silent for its timeout, outside dead air, applying
-  the deadlines ends its turn and cancels any handover. Short of that, it cancels a handover if its
-  time is up, and not before. No command is carried out until the deadlines have been applied.
-- Applying the deadlines takes a listed studio off the air just when its own timeout is up. Until
-  then it stays on, with no alarm.
-- Every other source has `--heartbeat-timeout`, and one studio's timeout moves no deadline during
-  another source's turn.
-- Only the live source's own heartbeat extends its turn.
-- Each command that acts on the air works just when the table above allows it, and does what the
-  table says. A refused command changes nothing.
-- A turn that has ended or an offer that was canceled never comes back, and any command about it is
-  refused.
+- Each command that acts on the air works just when the table of commands allows it, and does what
+  that table says. A refused command changes nothing.
+- Until the server restarts, a turn that has ended or an offer that was canceled never comes back,
+  and any command about it is refused.
 - Each switch, offer, acceptance, canceled handover, dead-air turn and change between up and down
   produces exactly one notice, with the right number, source and reason, and there are no others.
-  Those of one command, one sign-out or one look at the deadlines come in the order above. The status
-  is just what the table says.
-- The time that the timer is given is that of the next deadline.
+  The notices of one command, sign-out or check come in the order given under the table of notices.
+- `STATUS` gives just what the table of commands says.
+
+**Timeouts** (src/air.stet)
+- A check ends the turn of a studio or watched system once it has been silent for its timeout, and
+  never sooner. That cancels any handover. A dead-air turn doesn't time out.
+- A studio that `--studio-timeout` lists has its own timeout, and raises no alarm until that's up.
+  Every other source has `--heartbeat-timeout`, whatever any studio is given.
+- Only the live source's own heartbeat extends its turn.
+- While the turn lasts, a check cancels a handover once its time is up, and never sooner.
+- The server works out correctly when the next deadline is.
 
 **Standbys and dead air** (src/air.stet and src/playout.stet)
-- A system starts down, and only its own heartbeat with the current number brings it up. Applying
-  the deadlines takes down just those that have been silent for the timeout.
-- When a system's connection is signed out or replaced, it goes down, and no other does.
+- A system starts down, and only its own heartbeat with the current number brings it up. A check
+  takes down just those that have been silent for `--heartbeat-timeout`.
+- When a system signs in again, or is signed out because its connection ended, it goes down, and no
+  other does.
 - After silence, the best system that's still up goes on air, and after a sign-off, the best other
   one. If there's none, `automation` does, and with `--playout` that turn is dead air.
-- With `--playout`, once the deadlines are applied, the turn is dead air, or else it began or had
-  its source's own heartbeat within that source's timeout.
+- With `--playout`, a check never leaves a source on air that has been silent for its timeout,
+  unless the turn is dead air. Silence counts from the turn's last heartbeat, or else its start.
 - There's no dead air while any system is up, or while a studio is live.
 - Outside dead air, no off-air system's command ends or extends the live source's turn.
 
 **Who may act, and who is told** (src/station.stet and src/talk.stet)
-- A connection is signed in only under the name that the token check returned. Until then, all that
-  its handler sends is `BYE` with `starting`, `hello_first`, `bad_token` or `try_later`, whichever
-  applies.
+- A client is signed in only after a token check has passed, and only under that token's name. Until
+  then, the only answer to its first line is a `BYE`.
 - A command is only ever carried out as the source that signed in on its connection.
-- A session that was replaced, was too slow or has ended can change nothing, and never comes back.
-- Every notice is added to the outbox of everyone who is signed in, once, in the same order and in
-  the words above. A newcomer's outbox starts with the status. Nothing else is added but a client's
-  own replies, one for each line, and a command's reply is `OK` just when it was carried out.
-- A client is signed out as too slow just when it has over 64 KB waiting, and there's never a
-  handover to a studio that isn't signed in.
-- A heartbeat that's read after a shutdown has begun is never passed on, so it gets no `OK`.
-- A connection passes each outbox that it takes to the listener's `send`, once and in order.
+- A connection that was replaced or signed out can change nothing, and is never signed in again.
+- Every notice is queued for everyone who is signed in, once, in the same order and in the words
+  above. A newcomer gets the status first. Nothing else is queued but a client's own replies, one for
+  each line, and a command's reply is `OK` just when it was carried out.
+- What's taken from a client's queue is passed on for sending once, and in order.
+- A client is signed out as too slow only if over 64 KB is queued for it.
+- There's never a handover to a studio that isn't signed in.
+- A heartbeat that's read after a shutdown has begun gets no `OK`.
 
 **Starting** (src/main.stet and src/startup.stet)
-- No token is checked, and so nobody is signed in, until the server has slept for the longest
-  heartbeat timeout that any source has. That it has its port by the start of that sleep is only
-  tested.
+- Nobody is signed in until the server has waited for the longest heartbeat timeout that any source
+  has.
 - The watched systems are those that `--playout` lists, in order, with `automation` first, none
   twice and at most 200 in all.
 - The sources with a timeout of their own are those that `--studio-timeout` lists, each with the time
-  that was read from its entry, and none is a playout system. Reading a time is only tested.
-- Each timeout is the one that its option gives, and the first turn is drawn from 10^12 numbers. So
-  it's very unlikely, though not impossible, that a number from before a restart is current again.
+  that was read from its entry, and none is a playout system.
+- Each other timeout is the one that its option gives.
+- The first turn is drawn from 10^12 numbers. So it's very unlikely, though not impossible, that a
+  number from before a restart is current again.
 
-The proofs start from a parsed line, and stop at `send`. They take Stet's listener, token check,
-option parser and shared state as given. They say nothing about memory, or about how soon anything
-happens.
+The proofs trust Stet's own networking, token check, option parser and shared state. They say nothing
+about memory, or about how soon anything happens.
 
 ## What's only tested
-- Parsing lines, which reason an `ERR` gives, and whether an ended session is told `BYE replaced` or
-  `BYE too_slow`.
-- That the timer wakes on time, and that a connection is woken when it has output.
-- That a live system is down by the time it loses the air to silence, so that it isn't its own
-  standby. That relies on the clock never going back.
-- That a system which is dropped as too slow goes down, and the order of the notices when several
-  clients are dropped at once.
-- That a connection which ends is signed out, and the listener's own goodbyes, such as `BYE idle`.
+- That the timer runs and wakes on time, and that a client's queue is sent without delay.
+- Reading a line, including the token in `HELLO`, and reading a time in `--studio-timeout`.
+- That a right token signs in, that a wrong one is refused, and that no token is logged or sent to a
+  source. Wrong tokens are limited only if they're under 16 bytes and come from a public address, so
+  **nothing slows a guess at a real token.**
+- Which reason an `ERR` or a `BYE` gives.
+- That a healthy client stays connected, and that one whose connection ends is signed out.
+- That a client is signed out as soon as it's too slow, that a system then goes down, and the order
+  of the notices when several are signed out at once.
+- That a system which loses the air to silence isn't picked as its own standby. That relies on the
+  clock never going back.
 - That slow, flooding and idle clients hold nobody up, that memory suffices for a crowd of them, and
-  the 60-second limits.
-- That wrong tokens are refused and limited, and that no token is logged or sent to a source.
-- That a studio is off air before a restarted server tells anyone who is live, that the wait ends
-  with `listening on`, and that a signal or a port that's in use ends the program without waiting.
+  that a silent stranger or a client that stops reading is cut off after 60 seconds.
+- That a studio is off air before a restarted server tells anyone who is live. That needs the server
+  to have its port before the wait begins.
+- That the wait ends with `listening on`, and that a signal or a port that's in use ends the program
+  without waiting.
 - The default timeouts, that good settings are accepted, and that bad ones are refused, including a
   token of the wrong size, a playout system or listed studio that isn't in TOKENS, and a studio
   that's listed twice.
@@ -252,8 +263,9 @@ happens.
 src/main.tests runs the whole server on a simulated network, src/model.tests compares it with a
 plain model on generated sessions, and test/ runs the built program under load.
 
-Three things are checked at run time, and would panic: that a client's row exists when it's looked
-up, that the turn and session counters don't overflow, and that the port is known after the wait.
+Three things are checked at run time, and would panic: that the server has a record of each client
+that it looks up, that its counts of turns and sign-ins don't overflow, and that it knows its port
+after the wait.
 
 ## The source
 - **air.stet** decides who is on air, and **playout.stet** tracks which playout systems are up.
