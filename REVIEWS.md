@@ -44,3 +44,55 @@ listener or a station, and the worst come first.
    got `BYE bad_token`, don't show which exemption applied. Only a random token is safe.
 9. **A live studio that stops reading can lose the air while it's still sending heartbeats.** With a
    2 s timeout it did so after 2.1 s, but it took a flood of `STATUS` to fill the buffers.
+
+## 2027-01-07, at 9ad12f8
+**One small bug found,** which doesn't affect who is on air. I looked where the review above didn't,
+on the built server with real sockets:
+- 29 odd tokens in both forms of TOKENS, such as base64, URLs and control characters, and wrong
+  separators. Accept and release timeouts from 1 microsecond to 17,000 years.
+- Two machines with one token, a `HELLO` or `TAKE` that arrives long after it was begun, a source
+  that falls behind twice, and 199 systems dropped at once whose notices push a studio over 64 KB.
+- A live studio that keeps reconnecting while 100 sources flood the server, which took 23 ms at
+  worst, or while strangers fill it.
+- A server paused for twice its timeout, six signals, and two servers on overlapping addresses.
+- A million switches, with no growth in memory, and crowds that stop reading under memory limits of
+  16 to 64 MB. The fallback stayed on time.
+
+### Bug: a client that was dropped as too slow can be told `BYE replaced`
+- **Input.** With no `--playout`, south signs in and stops reading. North repeats `TAKE` and
+  `SIGNOFF` until the log has `signed out: south`, which took about 13,000 switches. South signs in
+  on a second connection, which doesn't read either, and north goes on until that's signed out too.
+  Then both connections read to their end, within 60 s of stalling.
+- **Right answer.** Both end with `BYE too_slow`. NOTES.md says that this follows whenever a client
+  is signed out for its backlog, and the first was signed out before the second connected.
+- **What it did.** The first ended with `BYE replaced`, and the second with `BYE too_slow`. If the
+  second connection isn't dropped, the first gets the right reason.
+
+### More for the owner to decide
+These aren't counted as bugs either. The worst come first.
+
+10. **Two machines with one studio's token can both stay on air for good.** With `van=8s`, van took
+    the air, and a second machine signed in as van. Each followed README.md: when its connection
+    ended, it signed in again a second later and sent a heartbeat. For all 30 s that I ran it, each
+    got an `OK` at least every 2 s, so both would play, and north was told nothing. A backup laptop
+    with the same settings would do it. Should `BYE replaced` mean "go quiet, and don't sign in again"?
+11. **Without `--playout`, automation that's cut off can play over a studio without limit.** Its
+    connection closed, and north's `TAKE` and heartbeats got `OK`. README.md says that a source that's
+    cut off plays over the next "until its own timeout is up", but unwatched automation has no
+    timeout, needn't send heartbeats, and isn't told what to do when its link drops. Unlike gap 1,
+    this lasts until it signs in again, and it's the default setup.
+12. **Strangers with no token can keep a live studio from reconnecting.** With a limit of 1,024 files,
+    I kept 1,044 connections open that each sent a wrong first line and then kept sending. North's
+    connection closed, its next three tries got `BYE full`, and it lost the air to silence. This is
+    the library's way of holding off callers. The test that strangers "lock nobody out" only has ones
+    that never finish a line.
+13. **A `TAKE` that was held up on a poor link still works after the studio has given up.** With
+    `van=3s`, the end of van's `TAKE` arrived 10 s late, and its connection closed straight after.
+    Automation, which was healthy, was taken off for 3 s, with no alarm. Its turn can last for hours,
+    so the number doesn't go stale.
+14. **So does a held-up `HELLO`, which ends the studio's working connection.** Van had accepted an
+    offer on its second connection when the `HELLO` of its abandoned first one arrived. Van got
+    `BYE replaced`, the handover was canceled, and van was left signed out. This case needs a studio
+    to sign in again after `BYE replaced`, so decide it together with gap 10.
+15. **A wrong separator in TOKENS can go unnoticed until a show starts.** With a space or `;` between
+    north's pair and south's, the server started with no warning, and both got `BYE bad_token`.
