@@ -1,10 +1,7 @@
 # Notes
 
 ## Open questions
-- Is a longer wait at each start acceptable? A studio that `--studio-timeout` lists plays on through
-  a restart until its own timeout is up, so to keep rule 8, the server waits for the longest
-  heartbeat timeout that any source has. With `van=20s`, nobody can sign in for 20 seconds, even if
-  van wasn't on air. The ticket doesn't mention restarts.
+None.
 
 ## Rules that must always hold
 1. Exactly one source is live at every moment, and everyone is told of each switch, in the same order.
