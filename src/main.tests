@@ -1332,6 +1332,34 @@ test "a studio's time is written as for the other options" with scenarios {
   })
 }
 
+// Each option, with two values that it takes.
+const option_values: List<(Text, Text, Text)> = [
+  ("--listen", "127.0.0.1:8091", "127.0.0.1:8090"),
+  ("--heartbeat-timeout", "1s", "2s"),
+  ("--accept-timeout", "1s", "2s"),
+  ("--release-timeout", "1s", "2s"),
+  ("--playout", "automation,spare", "automation"),
+  ("--studio-timeout", "van=4s", "boat=2s"),
+]
+
+test "the server doesn't start with an option that's given twice" with scenarios {
+  (option, first, other) = each(option_values)
+  twice = "{option}{each(" ", "=")}{first} {option}{each(" ", "=")}{each(first, other)}"
+  listen = if option == "--listen" { "" } else { "--listen 127.0.0.1:8090" }
+  scenarios.run(main, autostart: false, () => {
+    _ = launch(5s)  // This has the port, so a server that tried to take it would exit with 1.
+    wait(100ms)
+    server = start_command("TOKENS='{usual_tokens()}' {listen} {twice}")
+    expect server.wait_for_exit(100ms) == 2
+    expect server.stderr().lines()[0].contains(option)
+  })
+}
+
+test "the server starts with each option given once" with scenarios {
+  options = option_values[1..].map(((option, value, _)) => "{option}={value}")
+  with_server(options: options, () => { expect sign_in("van").last() == "OK van" })
+}
+
 const own_timeouts: List<Text> = ["--heartbeat-timeout=2s", "--studio-timeout=van=8s,boat=1s"]
 const outside_crew: List<Text> = ["automation", "spare", "north", "van", "boat"]
 

@@ -34,3 +34,4 @@ refuses 'each time' $with_van --studio-timeout van=the-van-secret-token
 refuses 'a studio in TOKENS' $with_van --studio-timeout the-van-secret-token=8s
 refuses 'a studio in TOKENS' $with_van --studio-timeout van=8s --playout automation,van
 refuses twice $with_van --studio-timeout van=8s,van=8s
+refuses studio-timeout $with_van --studio-timeout van=8s --studio-timeout van=8s
