@@ -29,6 +29,7 @@ None.
     that `--studio-timeout` gives it, or else `--heartbeat-timeout`.
 15. One studio's timeout never changes how long another source may go without a heartbeat.
 16. The server never runs with more than 200 playout systems.
+17. The server never runs with an option that was given twice.
 
 ## Other rules
 - A message that the server reads exactly at its deadline is late.
@@ -47,7 +48,6 @@ None.
 - A handover is canceled when the studio that was offered the air is signed out, or signs in again.
 - After 30 wrong tokens, a public address gets `BYE try_later`, with one more try every 2 seconds.
   Local and private addresses aren't limited, and nor is a token of 16 bytes or more.
-- If an option is given twice, only the last counts, so two `--studio-timeout` lists aren't joined.
 - A first line that ends after the wait at the start is answered as usual, even if its connection
   was made during the wait. A client can still get `BYE idle`, `full` or `shutdown` during the wait.
 - Once a shutdown has begun, a heartbeat gets `BYE shutdown` in place of a reply.

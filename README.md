@@ -34,6 +34,9 @@ more than zero, and may be longer or shorter than `--heartbeat-timeout`. Each na
 in TOKENS and appear once. With any other list, even an empty one, the server exits with code 2
 before it takes its port.
 
+If any option is given twice, even with the same value, the server names it and exits with code 2
+before it takes its port. So put all the studios in one `--studio-timeout` list.
+
 At every start, the server takes its port, and then waits for the longest heartbeat timeout that any
 source has before it signs anyone in. **So with `van=20s`, every start takes 20 seconds.** By then, a
 studio that was live under an earlier run has gone quiet. It prints `listening on` when the wait is
@@ -257,8 +260,8 @@ about memory, or about how soon anything happens.
 - That the wait ends with `listening on`, and that a signal or a port that's in use ends the program
   without waiting.
 - The default timeouts, that good settings are accepted, and that bad ones are refused, including a
-  token of the wrong size, a playout system or listed studio that isn't in TOKENS, and a studio
-  that's listed twice.
+  token of the wrong size, a playout system or listed studio that isn't in TOKENS, a studio
+  that's listed twice, and an option that's given twice.
 
 src/main.tests runs the whole server on a simulated network, src/model.tests compares it with a
 plain model on generated sessions, and test/ runs the built program under load.

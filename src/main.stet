@@ -84,7 +84,7 @@ fn main() {
     any Random.below(count) returned drawn { count >= 1_000_000_000_000 and drawn == first }
   }
 
-  options = cli.read<Options>("airtime")
+  options = cli.read<Options>("airtime", reject_repeats: true)
   tokens = read_tokens()
   playout_names = read_playout(options.playout, tokens)
   timeouts = Timeouts {
