@@ -672,6 +672,37 @@ test "a studio that was dropped for falling behind can't be offered the air" wit
   })
 }
 
+// Signs south in on that connection, and lets it fall behind until it's signed out. That uses up
+// 5,000 turns, so this returns a Script that starts after them.
+fn Script.drop_south(self, connection: Str) -> Script {
+  expect send(connection, "HELLO {token("south")}").last() == "OK south"
+  since = checkpoint()
+  @switch_often(5000)
+  expect since.was_logged("signed out: south")
+  Script { first_turn: @first_turn + 5000 }
+}
+
+test "each connection that was dropped for falling behind is told so" with scenarios {
+  with_sources(script => {
+    close("south")
+    connections = ["first", "second", "third"]
+    var rest = copy script
+    for connection in connections { rest = rest.drop_south(connection) }
+    for connection in connections { expect receive(connection).last() == "BYE too_slow" }
+  })
+}
+
+test "a connection that was dropped isn't told that a later one replaced it" with scenarios {
+  with_sources(script => {
+    close("south")
+    _ = script.drop_south("first")
+    for connection in ["second", "third"] { _ = send(connection, "HELLO {token("south")}") }
+    expect_goodbye("second", "", "replaced")
+    expect receive("first").last() == "BYE too_slow"
+    expect send("third", "STATUS").last() == "OK"
+  })
+}
+
 // Keeps north's turn #1 alive for about that long, and returns the notices that north hears.
 fn Script.stay_live(self, seconds: Int) -> List<Text> {
   var heard = List<Text>()
