@@ -40,6 +40,17 @@ pub type Station {
   claim every name: Text {
     if @clients.get(name) is some(client) { client.session_id <= @last_session_id }
   }
+  // A session that was dropped is remembered until its connection ends, so that it can be told why.
+  claim every method except [sign_out] {
+    every session: Session {
+      if (old self).was_dropped(session) { @was_dropped(session) }
+    }
+  }
+  claim every pub method except [drop_slow_clients] {
+    every session: Session {
+      if @was_dropped(session) { (old self).was_dropped(session) }
+    }
+  }
   // Everyone who stays signed in is sent all the news, in order, and nothing else. The methods that
   // are left out say the same, with what they do for the one source.
   claim every pub method except [sign_in, answer, take_outbox] {
@@ -202,6 +213,10 @@ pub fn Station.sign_out(edit self, edit tx: Tx, session: Session) {
       and goes_down(old @air, @air, session.name)
   }
 
+  claim every other: Session {
+    other == session or @was_dropped(other) == (old self).was_dropped(other)
+  }
+
   if @is_current(session) { @remove_client(edit tx, session.name) }
 }
 
@@ -210,6 +225,11 @@ pub fn Station.drop_slow_clients(edit self, edit tx: Tx) {
   claim every name: Text {
     @session_id(name)
       == if (old self).is_too_slow(name) { none } else { (old self).session_id(name) }
+  }
+
+  claim every session: Session {
+    is_dropped_now = not (old self).has_ended(session) and @has_ended(session)
+    @was_dropped(session) == ((old self).was_dropped(session) or is_dropped_now)
   }
 
   // Only a handover to one of them is canceled.
@@ -407,7 +427,7 @@ pub fn Station.take_outbox(edit self, session: Session) -> Outbox {
   claim result.is_last == (old self).has_ended(session)
   claim if result.is_last {
     identical(self, old self)
-      and (result.text == "BYE too_slow\n" or result.text == "BYE replaced\n")
+      and result.text == if @was_dropped(session) { "BYE too_slow\n" } else { "BYE replaced\n" }
   }
 
   claim keeps_sessions(old self, self) and @air == old @air
@@ -420,9 +440,8 @@ pub fn Station.take_outbox(edit self, session: Session) -> Outbox {
   }
 
   if not @is_current(session) {
-    was_dropped = @last_dropped.get(session.name) == session.id
     return Outbox {
-      text: if was_dropped { "BYE too_slow\n" } else { "BYE replaced\n" },
+      text: if @was_dropped(session) { "BYE too_slow\n" } else { "BYE replaced\n" },
       is_last: true,
     }
   }
@@ -432,6 +451,10 @@ pub fn Station.take_outbox(edit self, session: Session) -> Outbox {
 
 fn Station.is_current(self, session: Session) -> Bool {
   @clients.get(session.name)?.session_id == session.id
+}
+
+fn Station.was_dropped(self, session: Session) -> Bool {
+  @last_dropped.get(session.name) == session.id
 }
 
 fn Station.announce(edit self, edit tx: Tx, notices: [Notice]) {
