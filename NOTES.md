@@ -30,6 +30,7 @@ None.
 15. One studio's timeout never changes how long another source may go without a heartbeat.
 16. The server never runs with more than 200 playout systems.
 17. The server never runs with an option that was given twice.
+18. A connection that was signed out as too slow is never told `BYE replaced`.
 
 ## Other rules
 - A message that the server reads exactly at its deadline is late.

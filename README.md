@@ -223,7 +223,8 @@ so that a fallback comes when nobody sends anything, is only tested.**
   above. A newcomer gets the status first. Nothing else is queued but a client's own replies, one for
   each line, and a command's reply is `OK` just when it was carried out.
 - What's taken from a client's queue is passed on for sending once, and in order.
-- A client is signed out as too slow only if over 64 KB is queued for it.
+- A client is signed out as too slow only if over 64 KB is queued for it. The last thing that's
+  taken for sending to it is then `BYE too_slow`, and never `BYE replaced`.
 - There's never a handover to a studio that isn't signed in.
 - A heartbeat that's read after a shutdown has begun gets no `OK`.
 
@@ -247,7 +248,7 @@ about memory, or about how soon anything happens.
 - That a right token signs in, that a wrong one is refused, and that no token is logged or sent to a
   source. Wrong tokens are limited only if they're under 16 bytes and come from a public address, so
   **nothing slows a guess at a real token.**
-- Which reason an `ERR` or a `BYE` gives.
+- Which reason an `ERR` or any other `BYE` gives.
 - That a healthy client stays connected, and that one whose connection ends is signed out.
 - That a client is signed out as soon as it's too slow, that a system then goes down, and the order
   of the notices when several are signed out at once.

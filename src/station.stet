@@ -26,7 +26,7 @@ pub type Station {
   pub readonly air: Air,
   clients: Table<Text, Client> = Table(),
   last_session_id: Int = 0,
-  last_dropped: Table<Text, Int> = Table(),  // Each source's last session that fell too far behind.
+  dropped: Table<Session, ()> = Table(),  // These fell too far behind, and are still connected.
 }
   // A session that has ended, or was replaced, never comes back.
   claim every method { @last_session_id >= old @last_session_id }
@@ -153,7 +153,7 @@ pub fn Station.new(air: Air) -> Station {
 
 fn Station.visit_tables(edit self, edit visitor: Visitor) {
   @clients.visit(edit visitor)
-  @last_dropped.visit(edit visitor)
+  @dropped.visit(edit visitor)
 }
 
 pub fn new(air: Air) -> SharedState<Station> {
@@ -205,7 +205,7 @@ pub fn Station.sign_in(edit self, edit tx: Tx, name: Str) -> Session {
 
 pub fn Station.sign_out(edit self, edit tx: Tx, session: Session) {
   claim if (old self).has_ended(session) {
-    identical(self, old self)
+    identical(self, Station { ..old self, dropped: @dropped })
   } else {
     @session_id(session.name) is none
       and keeps_others(old self, self, session.name)
@@ -214,9 +214,10 @@ pub fn Station.sign_out(edit self, edit tx: Tx, session: Session) {
   }
 
   claim every other: Session {
-    other == session or @was_dropped(other) == (old self).was_dropped(other)
+    @was_dropped(other) == (other != session and (old self).was_dropped(other))
   }
 
+  @dropped.remove(session)
   if @is_current(session) { @remove_client(edit tx, session.name) }
 }
 
@@ -244,10 +245,15 @@ pub fn Station.drop_slow_clients(edit self, edit tx: Tx) {
       @session_id(other) == if is_dropped { none } else { (old self).session_id(other) }
     }
 
+    invariant every session: Session {
+      is_dropped_now = not (old self).has_ended(session) and @has_ended(session)
+      @was_dropped(session) == ((old self).was_dropped(session) or is_dropped_now)
+    }
+
     invariant (old @air.history).is_prefix_of(@air.history)
     invariant every other: Text { is_sent(old self, self, other, news(old self, self)) }
 
-    @last_dropped.put(name, @clients.at(name).session_id)
+    @dropped.put(Session { name, id: @clients.at(name).session_id }, ())
     @remove_client(edit tx, name)
     tx.wake_all(output_key(name))
   }
@@ -264,7 +270,7 @@ fn Station.slow_names(self) -> List<Text> {
 
 fn Station.remove_client(edit self, edit tx: Tx, name: Str) {
   claim @session_id(name) is none and keeps_others(old self, self, name)
-  claim @last_session_id == old @last_session_id
+  claim @last_session_id == old @last_session_id and identical(@dropped, old @dropped)
   claim every other: Text { is_sent(old self, self, other, news(old self, self)) }
   claim if (old self).session_id(name) is none {
     @air == old @air
@@ -453,9 +459,7 @@ fn Station.is_current(self, session: Session) -> Bool {
   @clients.get(session.name)?.session_id == session.id
 }
 
-fn Station.was_dropped(self, session: Session) -> Bool {
-  @last_dropped.get(session.name) == session.id
-}
+fn Station.was_dropped(self, session: Session) -> Bool { @dropped.has(session) }
 
 fn Station.announce(edit self, edit tx: Tx, notices: [Notice]) {
   claim keeps_sessions(old self, self) and @air == old @air
