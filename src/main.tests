@@ -1498,3 +1498,52 @@ test "a listed studio's offer keeps the accept timeout" with scenarios {
     script.expect_timeout(taken_at, outside_crew, ["LIVE #3 automation silence"], 8s)
   })
 }
+
+test "a held-up HELLO leaves the working connection and its handover alone" with scenarios {
+  with_sources(script => {
+    script.run("north", "TAKE #0")
+    expect send_text("slow", "HELLO {token("van")}") == []
+    _ = sign_in("van")
+    script.run("north", "OFFER #1 van")
+    script.run("van", "ACCEPT #2")
+    present: List<Text> = ["automation", "north", "south", "van"]
+    _ = tasks.map(present, name => receive(name))
+
+    expect_goodbye("slow", "\n", "replaced")
+    script.expect_heard(present, [])
+    script.causes("north", "RELEASE #2", present, ["LIVE #2 van handover"])
+    _ = script.beat(["van"], "#2")
+  })
+}
+
+test "an early connection's HELLO takes no system down, and is late only for its own source"
+    with scenarios {
+  with_server(options: ["--playout=automation,spare"], () => {
+    for connection in ["first", "second", "third"] { expect receive(connection) == [] }
+    script = Script { first_turn: turn_in(sign_in("automation")[0]) }
+    script.run("automation", "HEARTBEAT #0")
+    _ = sign_in("spare")
+    script.causes("spare", "HEARTBEAT #1", ["automation"], ["UP spare"])
+
+    expect_goodbye("first", "HELLO {token("spare")}\n", "replaced")
+    _ = script.beat(["automation", "spare"], "#1")
+    expect_goodbye("second", "HELLO {token("nobody")}\n", "bad_token")
+    expect script.send("third", "HELLO {token("south")}")
+      == ["LIVE #1 automation recovered", "UP automation", "UP spare", "OK south"]
+  })
+}
+
+test "a held-up HELLO signs in a source that's signed out" with scenarios {
+  with_sources(script => {
+    expect receive("first") == []
+    expect sign_in("van").last() == "OK van"
+    close("van")
+    wait(100ms)
+    for connection in ["first", "third"] {
+      expect script.send(connection, "HELLO {token("van")}")
+        == ["LIVE #0 automation start", "OK van"]
+    }
+
+    expect_goodbye("first", "", "replaced")
+  })
+}
