@@ -1547,3 +1547,45 @@ test "a held-up HELLO signs in a source that's signed out" with scenarios {
     expect_goodbye("first", "", "replaced")
   })
 }
+
+type Link = Int where 0 <= it < 6
+type LinkStep = hello(link: Link, is_van: Bool) | hang_up(Link)
+
+// The connections are opened in the order of their numbers, before any of them says anything.
+test "whatever order the HELLOs come in, a source keeps the connection that was opened last" (
+  steps: List<LinkStep>,
+) with scenarios {
+  with_server(() => {
+    var silent = Set<Int>(), current = Map<Text, Int>()
+    for link in 0..6 {
+      expect receive("{link}") == []
+      silent.add(link)
+    }
+
+    for step in steps {
+      match step {
+        :hello(link, is_van) => {
+          if not silent.swap_remove(link) { continue }
+          name = if is_van { "van" } else { "boat" }
+          hello = "HELLO {token(name)}\n"
+          rival = copy current.get(name)
+          if rival is some(later) and later > link {
+            expect_goodbye("{link}", hello, "replaced")
+          } else {
+            expect send_text("{link}", hello).last() == "OK {name}"
+            if rival is some(earlier) { expect_goodbye("{earlier}", "", "replaced") }
+            current[name] = link
+          }
+        }
+        :hang_up(link) => {
+          if not silent.swap_remove(link) and not current.values().has(link) { continue }
+          close("{link}")
+          wait(100ms)
+          current.retain((_, held) => held != link)
+        }
+      }
+
+      for _, link in current { expect send("{link}", "DANCE") == ["ERR bad_command"] }
+    }
+  })
+}
