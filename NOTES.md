@@ -30,7 +30,8 @@ None.
 15. One studio's timeout never changes how long another source may go without a heartbeat.
 16. The server never runs with more than 200 playout systems.
 17. The server never runs with an option that was given twice.
-18. A connection that was signed out as too slow is never told `BYE replaced`.
+18. A source's connection is only ever replaced by one that was opened after it, and one that was
+    signed out as too slow is never told `BYE replaced`.
 
 ## Other rules
 - A message that the server reads exactly at its deadline is late.
@@ -45,7 +46,7 @@ None.
 - Deadlines that have all passed by the time the server looks count as one moment.
 - Signing out the clients that a step left too far behind is a moment of its own. Its `DOWN` and
   `CANCELED` notices follow that step's notices and reply.
-- A source has one connection. Signing in again ends the earlier one.
+- A connection counts as opened when the server gives it a place, whenever the client began it.
 - A handover is canceled when the studio that was offered the air is signed out, or signs in again.
 - After 30 wrong tokens, a public address gets `BYE try_later`, with one more try every 2 seconds.
   Local and private addresses aren't limited, and nor is a token of 16 bytes or more.

@@ -116,6 +116,11 @@ If it can, the server sends `BYE reason` before it closes a connection. The reas
 `idle`, `full` or `shutdown`. During the wait at the start, any first line gets `BYE starting`, and
 that doesn't count as a wrong token. The client should connect and try again, say a second later.
 
+A source has one connection. Of two that sign in with its token, the one that was opened later stays,
+and the other gets `BYE replaced`. So a right `HELLO` on a connection that was opened before the
+source's current one gets only that, and changes nothing else. If the source isn't signed in just
+then, that `HELLO` signs it in.
+
 A studio should send a heartbeat as soon as a `LIVE` notice names it, and then every second, and it
 has to keep reading the replies. That notice may have been held up on the way, and a studio that's
 cut off can't be told that it lost the air. So it should start at its first heartbeat's `OK`, and go
@@ -218,6 +223,10 @@ so that a fallback comes when nobody sends anything, is only tested.**
 - A client is signed in only after a token check has passed, and only under that token's name. Until
   then, the only answer to its first line is a `BYE`.
 - A command is only ever carried out as the source that signed in on its connection.
+- Connections are numbered before anything is read from them, and a source's is only ever replaced by
+  one with a higher number. A right `HELLO` is refused just when the source's current connection has
+  a higher number, and then it changes nothing. **That the numbers follow the order of opening is
+  only tested.**
 - A connection that was replaced or signed out can change nothing, and is never signed in again.
 - Every notice is queued for everyone who is signed in, once, in the same order and in the words
   above. A newcomer gets the status first. Nothing else is queued but a client's own replies, one for
@@ -275,6 +284,7 @@ after the wait.
 - **air.stet** decides who is on air, and **playout.stet** tracks which playout systems are up.
 - **station.stet** holds the air and each client's outbox.
 - **protocol.stet** parses and words the lines.
-- **talk.stet** handles one connection, and **timer.stet** applies the deadlines.
+- **talk.stet** handles one connection, and **arrivals.stet** numbers the connections.
+- **timer.stet** applies the deadlines.
 - **main.stet** reads the settings and starts the listener, and **startup.stet** is the wait at the
   start.

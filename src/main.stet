@@ -12,6 +12,7 @@ import tasks
 import server/config
 import server/listener
 import ./air { Air, Timeout, Timeouts }
+import ./arrivals { Arrivals }
 import ./protocol
 import ./startup { Startup }
 import ./station { Shared }
@@ -95,7 +96,8 @@ fn main() {
   }
 
   with Shared = station.new(Air(timeouts, playout_names, first_turn(), Clock.monotonic())),
-      Startup = startup.Progress() {
+      Startup = startup.Progress(),
+      Arrivals = arrivals.Counter() {
     has_listened = listener.serve(
       options.listen.host,
       options.listen.port,

@@ -2,6 +2,7 @@
 // The model only speaks text, and counts its deadlines down in whole seconds.
 import shared_state { Tx }
 import ./air { Air, Timeout, Timeouts }
+import ./arrivals { Arrival }
 import ./protocol
 import ./station { Session, Station }
 
@@ -50,7 +51,8 @@ data Model {
   is_accepted: Bool = false,
   offer_left: Int = 0,
   next_turn: Int = 1,
-  unread: Map<Name, Text> = Map(),  // This has an entry for each source that's connected.
+  unread: Map<Name, Text> = Map(),    // This has an entry for each source that's connected.
+  opened_at: Map<Name, Int> = Map(),  // This says when each one's latest connection was opened.
 }
 
 fn Model.announce(edit self, line: Str) {
@@ -121,8 +123,14 @@ fn Model.disconnect(edit self, name: Name) {
   if @offered_to == name { @cancel("disconnected") }
 }
 
-fn Model.connect(edit self, name: Name) {
+// Returns false if the source stays on its current connection.
+fn Model.connect(edit self, name: Name, opened_at: Int) -> Bool {
+  if @unread.has(name) and @opened_at.get(name) is some(current) and opened_at < current {
+    return false
+  }
+
   @disconnect(name)
+  @opened_at[name] = opened_at
   var text = "LIVE {@turn} {@live.name} {@cause}\n"
   if @is_dead_air { text.add("DEADAIR {@turn}\n") }
   if @offer != 0 { text.add("OFFERED {@offer} {@offered_to.name}\n") }
@@ -132,6 +140,7 @@ fn Model.connect(edit self, name: Name) {
   }
 
   @unread[name] = "{text}OK {name.name}\n"
+  true
 }
 
 fn Model.allows(self, sender: Name, verb: Verb, turn: Int, to: Name) -> Bool {
@@ -185,6 +194,8 @@ type Pair {
   station: Station,
   model: Model,
   sessions: Map<Name, Session> = Map(),
+  connection_count: Int = 0,
+  held_up: List<Int> = [],  // These connections have been opened, and haven't sent a HELLO yet.
   now: MonotonicTime,
 }
 
@@ -208,10 +219,18 @@ fn Pair.new(systems: [Name], own_timeouts: OwnTimeouts) -> Pair {
   }
 }
 
-fn Pair.connect(edit self, name: Name) {
+fn Pair.send_hello(edit self, name: Name, connection: Int) {
   var tx = Tx.for_test()
-  @sessions[name] = @station.sign_in(edit tx, name.name)
-  @model.connect(name)
+  outcome = @station.sign_in(edit tx, name.name, Arrival(connection))
+  expect (outcome is not none) == @model.connect(name, connection)
+  if outcome is some(session) { @sessions[name] = session }
+}
+
+// Opens two connections, and signs in on the second.
+fn Pair.connect(edit self, name: Name) {
+  @held_up.push(@connection_count)
+  @send_hello(name, @connection_count + 1)
+  @connection_count += 2
 }
 
 fn Pair.disconnect(edit self, name: Name) {
@@ -255,6 +274,7 @@ type Age = Int where 0 <= it <= 4
 
 type Step =
   | connect(Name)
+  | late_hello(name: Name, age: Age)
   | disconnect(Name)
   | wait(Seconds)
   | keep_up(senders: [Name; 3], seconds: Seconds)
@@ -291,6 +311,10 @@ test "every client hears just what the model says" (own_timeouts: OwnTimeouts, s
   for step in steps {
     match step {
       :connect(name) => pair.connect(name)
+      :late_hello(name, age) => if age < pair.held_up.size {
+        connection = pair.held_up.remove(pair.held_up.size - 1 - age)
+        pair.send_hello(name, connection)
+      }
       :disconnect(name) => pair.disconnect(name)
       :wait(seconds) => for _ in 0..seconds { pair.tick() }
       :keep_up(senders, seconds) => for _ in 0..seconds {

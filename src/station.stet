@@ -4,6 +4,7 @@ import clock
 import shared_state { SharedState, Table, Tx, Visitor }
 import tasks
 import ./air { Air, Command, Notice, Refusal, Turn }
+import ./arrivals { Arrival }
 import ./playout
 import ./protocol { Request }
 
@@ -18,7 +19,7 @@ pub type Session { pub readonly name: Text, id: Int }
 // What a session has yet to be sent. If `is_last` is set, its connection ends after that.
 pub data Outbox { text: Text, is_last: Bool }
 
-data Client { session_id: Int, outbox: Text = "" }
+data Client { session_id: Int, arrival: Arrival, outbox: Text = "" }
 
 pub shared port Shared = SharedState<Station>
 
@@ -39,6 +40,18 @@ pub type Station {
   }
   claim every name: Text {
     if @clients.get(name) is some(client) { client.session_id <= @last_session_id }
+  }
+  // A connection is only ever replaced by one that was opened after it.
+  claim every method {
+    every name: Text {
+      if (old @clients).get(name) is some(was) and @clients.get(name) is some(now) {
+        if now.session_id == was.session_id {
+          now.arrival == was.arrival
+        } else {
+          now.arrival > was.arrival
+        }
+      }
+    }
   }
   // A session that was dropped is remembered until its connection ends, so that it can be told why.
   claim every method except [sign_out] {
@@ -176,11 +189,19 @@ pub fn change<R: Owned>(step: pure fn(edit Station, edit Tx) -> R allowing clock
 // This is woken whenever `has_output` may have become true for a session with this name.
 pub fn output_key(name: Str) -> tasks.Notify { output_added.derive_from_text(name) }
 
-// The newest connection wins, so that a dead one can't lock a studio out.
-pub fn Station.sign_in(edit self, edit tx: Tx, name: Str) -> Session {
-  claim result.name == name and not @has_ended(result) and result.id > old @last_session_id
+// The connection that was opened last wins, so that a dead one can't lock a studio out, and a
+// held-up HELLO can't end a working one. Returns none if that's the source's current connection.
+pub fn Station.sign_in(edit self, edit tx: Tx, name: Str, arrival: Arrival) -> Session? {
+  claim (result is none)
+    == ((old @clients).get(name) is some(current) and current.arrival >= arrival)
+  claim if result is some(session) {
+    session.name == name and not @has_ended(session) and session.id > old @last_session_id
+  } else {
+    identical(self, old self)
+  }
+
   claim keeps_others(old self, self, name)
-  claim if (old self).session_id(name) is none {
+  claim if result is none or (old self).session_id(name) is none {
     @air == old @air
   } else {
     disconnects(old @air, @air, name) and goes_down(old @air, @air, name)
@@ -191,12 +212,16 @@ pub fn Station.sign_in(edit self, edit tx: Tx, name: Str) -> Session {
   }
 
   // The newcomer is sent the status as it is now, so it has missed nothing.
-  claim @clients.get(name) is some(client)
-    and client.outbox == protocol.wording(@air.status()) + "OK {name}\n"
+  claim if result is not none {
+    @clients.get(name) is some(client)
+      and client.arrival == arrival
+      and client.outbox == protocol.wording(@air.status()) + "OK {name}\n"
+  }
 
+  if @clients.get(name) is some(current) and current.arrival >= arrival { return none }
   @remove_client(edit tx, name)
   @last_session_id += 1
-  @clients.put(name, Client { session_id: @last_session_id })
+  @clients.put(name, Client { session_id: @last_session_id, arrival })
   tx.log_after_commit("signed in: {name}")
   @tell_status(edit tx, name)
   @tell(edit tx, name, "OK {name}")

@@ -8,6 +8,11 @@ fn new_station(systems: [Text] = []) -> Station {
   Station { air: Air(timeouts, systems, 0, start) }
 }
 
+// Signs a source in on a connection that has only just been opened.
+fn Station.connect(edit self, edit tx: Tx, name: Str) -> Session {
+  @sign_in(edit tx, name, Arrival(@last_session_id)) else panic("no connection is newer")
+}
+
 // Handles a line at the given time since the start, and returns all that its sender is sent.
 fn Station.exchange(edit self, session: Session, line: Str, time: Duration) -> Text {
   var tx = Tx.for_test()
@@ -18,7 +23,7 @@ fn Station.exchange(edit self, session: Session, line: Str, time: Duration) -> T
 
 test "a heartbeat at the deadline is late, even if the timer hasn't run" {
   var station = new_station(), tx = Tx.for_test()
-  north = station.sign_in(edit tx, "north")
+  north = station.connect(edit tx, "north")
   _ = station.exchange(north, "TAKE 0", 0s)
   expect station.exchange(north, "HEARTBEAT 1", 5s - 1us) == "OK\n"
   expect station.exchange(north, "HEARTBEAT 1", 10s - 1us)
@@ -28,7 +33,7 @@ test "a heartbeat at the deadline is late, even if the timer hasn't run" {
 test "a listed studio's heartbeat is late at its own deadline, and no sooner" {
   (name, timeout) = each(("van", 8s), ("boat", 1s))
   var station = new_station(), tx = Tx.for_test()
-  studio = station.sign_in(edit tx, name)
+  studio = station.connect(edit tx, name)
   _ = station.exchange(studio, "TAKE 0", 0s)
   expect station.exchange(studio, "HEARTBEAT 1", timeout - 1us) == "OK\n"
   expect station.exchange(studio, "HEARTBEAT 1", timeout * 2 - 1us)
@@ -37,16 +42,16 @@ test "a listed studio's heartbeat is late at its own deadline, and no sooner" {
 
 test "a line from a connection that was replaced is ignored" {
   var station = new_station(), tx = Tx.for_test()
-  replaced = station.sign_in(edit tx, "north")
-  _ = station.sign_in(edit tx, "north")
+  replaced = station.connect(edit tx, "north")
+  _ = station.connect(edit tx, "north")
   expect station.exchange(replaced, "TAKE 0", 0s) == "BYE replaced\n"
   expect station.air.live.source == "automation"
 }
 
 test "a client that falls too far behind is dropped, and the others miss nothing" {
   var station = new_station(), tx = Tx.for_test()
-  north = station.sign_in(edit tx, "north")
-  slow = station.sign_in(edit tx, "south")
+  north = station.connect(edit tx, "north")
+  slow = station.connect(edit tx, "south")
   _ = station.take_outbox(north)
   for turn in 0..4000 by 2 {
     expect station.exchange(north, "TAKE {turn}", 0s) == "LIVE {turn + 1} north takeover\nOK\n"
@@ -59,8 +64,8 @@ test "a client that falls too far behind is dropped, and the others miss nothing
 
 test "a studio that was dropped for falling behind can't take the air" {
   var station = new_station(), tx = Tx.for_test()
-  north = station.sign_in(edit tx, "north")
-  slow = station.sign_in(edit tx, "south")
+  north = station.connect(edit tx, "north")
+  slow = station.connect(edit tx, "south")
   for turn in 0..4000 by 2 {
     _ = station.exchange(north, "TAKE {turn}", 0s)
     _ = station.exchange(north, "SIGNOFF {turn + 1}", 0s)
@@ -73,9 +78,9 @@ test "a studio that was dropped for falling behind can't take the air" {
 test "a studio is dropped at one byte over 64 KB, and that cancels an offer to it" {
   excess = each(0, 1)
   var station = new_station(), tx = Tx.for_test()
-  automation = station.sign_in(edit tx, "automation")
+  automation = station.connect(edit tx, "automation")
   _ = station.take_outbox(automation)
-  south = station.sign_in(edit tx, "south")
+  south = station.connect(edit tx, "south")
   _ = station.take_outbox(south)
   station.tell(edit tx, "south", "x".repeat(65_536 - "\nOFFERED 1 south\n".size + excess))
 
@@ -92,7 +97,7 @@ test "a studio is dropped at one byte over 64 KB, and that cancels an offer to i
 // Signs in these playout systems, best first, and brings them up. The first is then live in turn 1.
 fn Station.bring_up(edit self, systems: [Text]) -> List<Session> {
   var tx = Tx.for_test()
-  sessions = systems.map(name => @sign_in(edit tx, name))
+  sessions = systems.map(name => @connect(edit tx, name))
   for session in sessions { _ = @exchange(session, "HEARTBEAT {@air.live.turn}", 0s) }
   for session in sessions { _ = @take_outbox(session) }
   sessions
@@ -103,11 +108,11 @@ const three_systems: List<Text> = ["automation", "tape", "spare"]
 test "clients that are dropped together go down best first, before any handover is canceled" {
   var station = new_station(three_systems), tx = Tx.for_test()
   for name in ["south", "spare", "tape", "automation"] {
-    session = station.sign_in(edit tx, name)
+    session = station.connect(edit tx, name)
     _ = station.exchange(session, "HEARTBEAT {station.air.live.turn}", 0s)
   }
 
-  north = station.sign_in(edit tx, "north")
+  north = station.connect(edit tx, "north")
   for line in ["TAKE 1", "OFFER 2 south"] { _ = station.exchange(north, line, 0s) }
   for name in three_systems + ["south"] { station.tell(edit tx, name, "x".repeat(65_536)) }
   station.drop_slow_clients(edit tx)
@@ -127,7 +132,7 @@ test "the air doesn't fall to a standby whose time is up too, even if the timer 
 test "a system goes down before an offer that lapses at the same moment" {
   var station = new_station(three_systems), tx = Tx.for_test()
   automation = station.bring_up(three_systems[..2])[0]
-  _ = station.sign_in(edit tx, "north")
+  _ = station.connect(edit tx, "north")
   for line in ["HEARTBEAT 1", "OFFER 1 north"] { _ = station.exchange(automation, line, 2s) }
   expect station.exchange(automation, "HEARTBEAT 1", 5s - 1us) == "OK\n"
   expect station.exchange(automation, "HEARTBEAT 1", 5s) == "DOWN tape\nCANCELED 2 unanswered\nOK\n"

@@ -4,6 +4,7 @@ import shared_state
 import server/auth_throttle
 import server/config
 import server/listener
+import ./arrivals { Arrivals }
 import ./protocol { max_line_size }
 import ./startup { Startup }
 import ./station { Outbox, Session, Shared }
@@ -15,6 +16,8 @@ pub const options: listener.Options = listener.Options {
   // One outbox is being sent, and one is filling. The rest is for a change's copies of that one.
   memory_per_connection: (20 << 10) + 6 * station.max_outbox_size,
   shutdown_timeout: 4s,
+  // That queue would reorder a rush of connections before `Arrivals` has numbered them.
+  queues_new_callers: false,
 }
 
 // Signs the session out however its connection ends, even in a panic.
@@ -31,8 +34,12 @@ pub fn handle_connection(edit connection: listener.Connection, tokens: config.To
   }
 
   claim before serve_session(session: session) {
-    last station.Station.sign_in returned given and session == given
+    last station.Station.sign_in returned given and given == session
   }
+
+  // It counts as opened before anything was read from it, however long its HELLO took.
+  claim before Arrivals.next { listener.Connection.read_line never called }
+  claim before station.Station.sign_in(arrival: arrival) { Arrivals.next returned arrival }
 
   // No token is checked during the wait at the start, so none passes, and none counts as wrong.
   claim before auth_throttle.verify_token_text { last Startup.is_over returned true }
@@ -60,13 +67,15 @@ pub fn handle_connection(edit connection: listener.Connection, tokens: config.To
     auth_throttle.verify_token_text,
   ]
 
+  arrival = Arrivals.next()
   connection.mark_idle()
   line = connection.read_line(max_line_size)
   if not Startup.is_over() { return connection.send("BYE starting\n") }
   token = protocol.parse_hello(line) else return connection.send("BYE hello_first\n")
   match auth_throttle.verify_token_text(connection.socket, token, tokens) {
     :valid(name) => {
-      session = station.change((state, tx) => state.sign_in(edit tx, name))
+      session = station.change((state, tx) => state.sign_in(edit tx, name, arrival))
+        else return connection.send("BYE replaced\n")
       signed_in = SignedIn { session }
       serve_session(edit connection, signed_in.session)
     }
