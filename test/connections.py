@@ -2,13 +2,19 @@
 """Tries the built server on real sockets with rushes of new connections."""
 import os
 import random
+import resource
 import signal
 import socket
 import subprocess
+import threading
+import time
+from concurrent.futures import ThreadPoolExecutor
 from contextlib import contextmanager
 
 ADDRESS = ("127.0.0.1", int(os.environ["PORT"]))
 STUDIOS = [f"studio-{index}" for index in range(100)]
+MAX_FILES = 1024
+STRANGER_COUNT = 1044
 
 
 def hello(name):
@@ -46,14 +52,75 @@ def the_last_connection_of_a_rush_stays(server):
         connection.close()
 
 
+def keep_strangers_connected(first, more, is_over):
+    """Each sends `first`, and then `more` every 50 ms. One that's cut off connects again."""
+    strangers = []
+    while not is_over.wait(0.05):
+        while len(strangers) < STRANGER_COUNT:
+            strangers.append([connect(), first])
+        for stranger in list(strangers):
+            connection, unsent = stranger
+            try:
+                connection.sendall(unsent)
+                stranger[1] = more
+            except ConnectionError:
+                connection.close()
+                strangers.remove(stranger)
+    for connection, _ in strangers:
+        connection.close()
+
+
+@contextmanager
+def flood(first, more):
+    is_over = threading.Event()
+    with ThreadPoolExecutor() as pool:
+        job = pool.submit(keep_strangers_connected, first, more, is_over)
+        try:
+            time.sleep(1)
+            yield
+        finally:
+            is_over.set()
+        job.result()
+
+
+def sign_north_in():
+    """Returns the connection and the status."""
+    north = connect()
+    north.sendall(hello("north"))
+    return north, read_until(north, b"OK north\n").decode().removesuffix("OK north\n")
+
+
+def run(connection, command):
+    connection.sendall(f"{command}\n".encode())
+    read_until(connection, b"OK\n")
+
+
+def refused_strangers_lock_nobody_out(first, more):
+    north, status = sign_north_in()
+    turn = int(status.split()[1]) + 1
+    run(north, f"TAKE {turn - 1}")
+    with flood(first, more):
+        for _ in range(5):
+            north.close()
+            started = time.monotonic()
+            north, status = sign_north_in()
+            assert time.monotonic() - started < 2
+            assert status == f"LIVE {turn} north takeover\n", status
+            run(north, f"HEARTBEAT {turn}")
+            time.sleep(0.1)
+    run(north, f"SIGNOFF {turn}")
+    north.close()
+
+
 @contextmanager
 def running_server():
     names = ["automation", "north", *STUDIOS]
     with open("server.log", "a") as log:
         server = subprocess.Popen(
-            [os.environ["PROGRAM"], "--listen", "%s:%d" % ADDRESS, "--heartbeat-timeout", "500ms"],
+            [os.environ["PROGRAM"], "--listen", "%s:%d" % ADDRESS],
             env={**os.environ, "TOKENS": ",".join(f"{n}:the-secret-token-of-{n}" for n in names)},
-            stdout=subprocess.PIPE, stderr=log)
+            stdout=subprocess.PIPE, stderr=log,
+            preexec_fn=lambda: resource.setrlimit(resource.RLIMIT_NOFILE, (MAX_FILES, MAX_FILES)))
     try:
         assert server.stdout.readline().startswith(b"listening on ")
         yield server
@@ -64,9 +131,13 @@ def running_server():
 
 
 def main():
+    _, most_files = resource.getrlimit(resource.RLIMIT_NOFILE)
+    resource.setrlimit(resource.RLIMIT_NOFILE, (2 * STRANGER_COUNT, most_files))
     with running_server() as server:
         for _ in range(5):
             the_last_connection_of_a_rush_stays(server)
+        for first in [b"wrong\n", hello("nobody"), b"x" * 2000 + b"\n"]:
+            refused_strangers_lock_nobody_out(first, b"more\n")
 
 
 main()
