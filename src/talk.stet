@@ -59,6 +59,9 @@ pub fn handle_connection(edit connection: listener.Connection, tokens: config.To
     }
   }
 
+  // Left to the listener, a refused client would keep its place for as long as 8 seconds.
+  claim if succeeds or fails :too_long { serve_session called or Net.close called }
+
   // The claims on `send` see all that's sent.
   claim never uses network except [
     listener.Connection.send,
@@ -166,6 +169,9 @@ fn take_outbox(session: Session) -> Outbox {
 
 // The listener calls this whenever a connection ends, unless handle_connection returned normally.
 pub fn send_goodbye(socket: net.Conn, reason: listener.EndReason) {
+  // The same goes for a client that the listener turns away itself.
+  claim if reason is :full | :idle | :closed { Net.close called }
+
   line = match reason {
     // The listener keeps a first line from handle_connection if it's too long, or looks like HTTP.
     :too_long | :closed if not Startup.is_over() => "BYE starting\n"
