@@ -32,6 +32,8 @@ None.
 17. The server never runs with an option that was given twice.
 18. A source's connection is only ever replaced by one that was opened after it, and one that was
     signed out as too slow is never told `BYE replaced`.
+19. Connections that were refused don't keep a source out, whichever `BYE` they got, and a client that
+    sends one wrong line and waits still gets its `BYE`.
 
 ## Other rules
 - A message that the server reads exactly at its deadline is late.
@@ -53,6 +55,7 @@ None.
 - A first line that ends after the wait at the start is answered as usual, even if its connection
   was made during the wait. A client can still get `BYE idle`, `full` or `shutdown` during the wait.
 - Once a shutdown has begun, a heartbeat gets `BYE shutdown` in place of a reply.
+- A shutdown waits up to 2 seconds for the rest of a first line that's too long.
 - A connection is closed after 60 seconds of silence, unless it has signed in.
 - A client is signed out as soon as over 64 KB of output is waiting for it. That output is dropped,
   and `BYE too_slow` follows whatever was already on its way.

@@ -126,6 +126,22 @@ has to keep reading the replies. That notice may have been held up on the way, a
 cut off can't be told that it lost the air. So it should start at its first heartbeat's `OK`, and go
 quiet by itself once its heartbeat timeout has passed since it sent the last one that got an `OK`.
 
+## Floods
+A client that's refused at its first line is sent its `BYE` and closed at once, so it keeps no source
+out, whatever it goes on sending. One that sends a single line and waits gets to read that `BYE`. If
+the line is too long, the server allows 2 seconds for the rest of it, but only to 8 clients at a time.
+Any other that's still sending may find its connection reset.
+
+With a limit of 1,024 open files, the server has about 700 places. There, it's tested to sign a source
+in at its first try while strangers keep 1,044 refused connections going, and open another whenever
+one is closed. **No server outlasts every flood,** and this one has these limits:
+- Strangers who never finish a first line can fill it. A newcomer then takes one of their places, but
+  can lose it again before its own `HELLO` is read. So a source should send `HELLO` as soon as it has
+  connected, and try again after `BYE full`.
+- A client that has signed in keeps its place for several seconds after its `BYE` if it goes on
+  sending, so anyone with a token can fill the server.
+- Connections that come faster than the machine can accept them delay or keep out everyone else's.
+
 ## A studio on a poor link
 A studio that `--studio-timeout` lists loses its turn to silence once its own timeout has passed
 since the turn's last heartbeat, or else since the turn began, whether or not it's still connected.
@@ -222,6 +238,8 @@ so that a fallback comes when nobody sends anything, is only tested.**
 **Who may act, and who is told** (src/station.stet and src/talk.stet)
 - A client is signed in only after a token check has passed, and only under that token's name. Until
   then, the only answer to its first line is a `BYE`.
+- The server closes the connection of a client whose first line it refuses. **That this frees the
+  client's place in time for a source is only tested.**
 - A command is only ever carried out as the source that signed in on its connection.
 - Connections are numbered before anything is read from them, and a source's is only ever replaced by
   one with a higher number. A right `HELLO` is refused just when the source's current connection has

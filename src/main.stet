@@ -6,6 +6,7 @@ must only panic explicitly
 import cli
 import json
 import net
+import semaphore { Semaphore }
 import settings
 import shared_state
 import tasks
@@ -97,7 +98,8 @@ fn main() {
 
   with Shared = station.new(Air(timeouts, playout_names, first_turn(), Clock.monotonic())),
       Startup = startup.Progress(),
-      Arrivals = arrivals.Counter() {
+      Arrivals = arrivals.Counter(),
+      talk.LongLines = Semaphore(talk.max_long_lines) {
     has_listened = listener.serve(
       options.listen.host,
       options.listen.port,

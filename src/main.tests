@@ -107,6 +107,13 @@ test "a client without a token is told nothing, and can do nothing" with scenari
   })
 }
 
+test "however many first lines are too long at once, each gets its goodbye" with scenarios {
+  line = "x".repeat(2000) + each("", "\n", "\nSTATUS\n")
+  with_server(() => {
+    tasks.each_index(20, client => expect_goodbye("client {client}", line, "too_long"))
+  })
+}
+
 // The usual tokens, but for one source's.
 fn tokens_with(owner: Str, secret: Str) -> Text {
   names.map(name => "{name}:{if name == owner { "{secret}" } else { token(name) }}").join(",")

@@ -95,6 +95,12 @@ def run(connection, command):
     read_until(connection, b"OK\n")
 
 
+def expect_goodbye(line, reason):
+    with connect() as client:
+        client.sendall(line)
+        assert client.makefile().read() == f"BYE {reason}\n"
+
+
 def refused_strangers_lock_nobody_out(first, more):
     north, status = sign_north_in()
     turn = int(status.split()[1]) + 1
@@ -107,6 +113,8 @@ def refused_strangers_lock_nobody_out(first, more):
             assert time.monotonic() - started < 2
             assert status == f"LIVE {turn} north takeover\n", status
             run(north, f"HEARTBEAT {turn}")
+            expect_goodbye(b"wrong\n", "hello_first")
+            expect_goodbye(b"x" * 5000 + b"\n", "too_long")
             time.sleep(0.1)
     run(north, f"SIGNOFF {turn}")
     north.close()
@@ -136,8 +144,10 @@ def main():
     with running_server() as server:
         for _ in range(5):
             the_last_connection_of_a_rush_stays(server)
-        for first in [b"wrong\n", hello("nobody"), b"x" * 2000 + b"\n"]:
+        expect_goodbye(b"x" * 20_000_000 + b"\n", "too_long")  # The system can't buffer this.
+        for first in [b"wrong\n", hello("nobody"), b"x" * 2000 + b"\n", b"GET / HTTP/1.1\r\n"]:
             refused_strangers_lock_nobody_out(first, b"more\n")
+        refused_strangers_lock_nobody_out(b"x" * 2000, b"the line never ends")
 
 
 main()
