@@ -1596,3 +1596,43 @@ test "whatever order the HELLOs come in, a source keeps the connection that was 
     }
   })
 }
+
+// A machine with van's token, which plays whenever README.md lets it.
+data Machine { connection: Text, is_signed_in: Bool = false, plays_until: Int = 0 }
+
+fn Machine.is_playing(self) -> Bool { checkpoint().at < @plays_until }
+
+// Does what README.md asks of it each second, while van is live in turn #1.
+fn Machine.act(edit self, script: Script) {
+  if not @is_signed_in {
+    @is_signed_in = send(@connection, "HELLO {token("van")}").has("OK van")
+  }
+
+  sent_at = checkpoint().at
+  heard = script.send(@connection, "HEARTBEAT #1")
+  if heard.has("OK") { @plays_until = sent_at + 8000 }
+  if heard.has("BYE replaced") {
+    close(@connection)
+    @is_signed_in = false
+  }
+}
+
+test "of two machines with one token, only the second stays on air" with scenarios {
+  with_outside_crew(script => {
+    var first = Machine { connection: "van", is_signed_in: true }
+    script.causes("van", "TAKE #0", outside_crew, ["LIVE #1 van takeover"])
+    first.act(script)
+    expect first.is_playing()
+
+    var second = Machine { connection: "laptop", is_signed_in: true }
+    expect script.send("laptop", "HELLO {token("van")}") == ["LIVE #1 van takeover", "OK van"]
+    for _ in 0..9 {
+      first.act(script)
+      second.act(script)
+      expect second.is_playing() and not first.is_playing()
+      wait(800ms)
+    }
+
+    expect script.receive("north") == []
+  })
+}
