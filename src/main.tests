@@ -1602,19 +1602,20 @@ data Machine { connection: Text, is_signed_in: Bool = false, plays_until: Int = 
 
 fn Machine.is_playing(self) -> Bool { checkpoint().at < @plays_until }
 
+// It never reads that connection again, and the server isn't told.
+fn Machine.give_up(edit self) {
+  @connection += " again"
+  @is_signed_in = false
+}
+
 // Does what README.md asks of it each second, while van is live in turn #1.
 fn Machine.act(edit self, script: Script) {
-  if not @is_signed_in {
-    @is_signed_in = send(@connection, "HELLO {token("van")}").has("OK van")
-  }
-
+  var heard = if @is_signed_in { List<Text>() } else { send(@connection, "HELLO {token("van")}") }
+  if heard.has("OK van") { @is_signed_in = true }
   sent_at = checkpoint().at
-  heard = script.send(@connection, "HEARTBEAT #1")
+  if @is_signed_in { heard = script.send(@connection, "HEARTBEAT #1") }
   if heard.has("OK") { @plays_until = sent_at + 8000 }
-  if heard.has("BYE replaced") {
-    close(@connection)
-    @is_signed_in = false
-  }
+  if heard.has("BYE replaced") { @give_up() }
 }
 
 test "of two machines with one token, only the second stays on air" with scenarios {
@@ -1634,5 +1635,43 @@ test "of two machines with one token, only the second stays on air" with scenari
     }
 
     expect script.receive("north") == []
+  })
+}
+
+type Which = Int where 0 <= it < 2
+type MachineStep = act(Which) | give_up(Which) | stall(Which) | late_hello
+
+test "whatever their links did, just one of two machines plays once both can hear the server" (
+  steps: [MachineStep; 16],
+) with scenarios {
+  with_sources(options: own_timeouts, script => {
+    _ = sign_in("van")
+    script.run("van", "TAKE #0")
+    var machines = [
+      Machine { connection: "van", is_signed_in: true },
+      Machine { connection: "laptop" },
+    ]
+    var held_up = List<Text>()
+    for step in steps {
+      match step {
+        :act(which) => machines[which].act(script)
+        :give_up(which) => machines[which].give_up()
+        // It opens a connection, and gives up on it while its HELLO is still on the way.
+        :stall(which) => if not machines[which].is_signed_in {
+          expect receive(machines[which].connection) == []
+          held_up.push(machines[which].connection)
+          machines[which].give_up()
+        }
+        :late_hello => if held_up.pop() is some(connection) {
+          _ = send(connection, "HELLO {token("van")}")
+        }
+      }
+    }
+
+    for _ in 0..2 {
+      for edit machine in machines { machine.act(script) }
+    }
+
+    expect machines.count(machine => machine.is_playing()) == 1
   })
 }
