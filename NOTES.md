@@ -34,6 +34,8 @@ None.
     signed out as too slow is never told `BYE replaced`.
 19. Connections that were refused don't keep a source out, whichever `BYE` they got, and a client that
     sends one wrong line and waits still gets its `BYE`.
+20. Of two machines with one token that follow README.md and can hear the server, at most one stays on
+    air.
 
 ## Other rules
 - A message that the server reads exactly at its deadline is late.

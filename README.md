@@ -121,6 +121,15 @@ and the other gets `BYE replaced`. So a right `HELLO` on a connection that was o
 source's current one gets only that, and changes nothing else. If the source isn't signed in just
 then, that `HELLO` signs it in.
 
+**Any source that gets `BYE replaced` on the connection it's using should go quiet at once, and not
+sign in again until a person says so.** Another machine has its token, and the server can't tell that
+from a studio that's reconnecting. A source should use only the connection that it opened last. It
+should close any that it has given up on, and ignore whatever comes on it, even `BYE replaced`.
+
+A machine that's cut off doesn't hear the `BYE`, so **both may play for a while.** That lasts until
+its heartbeat timeout is up, or until it signs in again and the other is told to go quiet. Automation
+that isn't watched has no such timeout.
+
 A studio should send a heartbeat as soon as a `LIVE` notice names it, and then every second, and it
 has to keep reading the replies. That notice may have been held up on the way, and a studio that's
 cut off can't be told that it lost the air. So it should start at its first heartbeat's `OK`, and go
@@ -151,10 +160,10 @@ Until then, its silence raises no alarm. Every other studio and every playout sy
 **A listed studio should play on through a drop, and go quiet by its own timeout,** counted from when
 it sent the last heartbeat that got an `OK`. The server doesn't tell it that timeout, so set the same
 one at both ends.
-- If its connection ends, it should keep trying to sign in again. Signing in isn't a heartbeat, so
-  if the status still names its turn, it should send one at once.
-- It should go quiet sooner if a `LIVE` notice names another turn, or if the link drops while it's
-  waiting for the reply to a `RELEASE` or `SIGNOFF`, which may have been carried out.
+- If its connection ends, other than with `BYE replaced`, it should keep trying to sign in again.
+  Signing in isn't a heartbeat, so if the status still names its turn, it should send one at once.
+- It should go quiet sooner on `BYE replaced`, if a `LIVE` notice names another turn, or if the link
+  drops while it's waiting for the reply to a `RELEASE` or `SIGNOFF`, which may have been carried out.
 - With a short timeout, such as `1s`, it has to send heartbeats more often than every second.
 
 ## Playout systems
@@ -276,6 +285,7 @@ about memory, or about how soon anything happens.
   source. Wrong tokens are limited only if they're under 16 bytes and come from a public address, so
   **nothing slows a guess at a real token.**
 - Which reason an `ERR` or any other `BYE` gives.
+- That just one of two machines with one token plays, if both follow this page and can hear the server.
 - That a healthy client stays connected, and that one whose connection ends is signed out.
 - That a client is signed out as soon as it's too slow, that a system then goes down, and the order
   of the notices when several are signed out at once.

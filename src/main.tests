@@ -1598,7 +1598,12 @@ test "whatever order the HELLOs come in, a source keeps the connection that was 
 }
 
 // A machine with van's token, which plays whenever README.md lets it.
-data Machine { connection: Text, is_signed_in: Bool = false, plays_until: Int = 0 }
+data Machine {
+  connection: Text,
+  is_signed_in: Bool = false,
+  is_stood_down: Bool = false,
+  plays_until: Int = 0,
+}
 
 fn Machine.is_playing(self) -> Bool { checkpoint().at < @plays_until }
 
@@ -1610,12 +1615,16 @@ fn Machine.give_up(edit self) {
 
 // Does what README.md asks of it each second, while van is live in turn #1.
 fn Machine.act(edit self, script: Script) {
+  if @is_stood_down { return }
   var heard = if @is_signed_in { List<Text>() } else { send(@connection, "HELLO {token("van")}") }
   if heard.has("OK van") { @is_signed_in = true }
   sent_at = checkpoint().at
   if @is_signed_in { heard = script.send(@connection, "HEARTBEAT #1") }
   if heard.has("OK") { @plays_until = sent_at + 8000 }
-  if heard.has("BYE replaced") { @give_up() }
+  if heard.has("BYE replaced") {
+    @is_stood_down = true
+    @plays_until = 0
+  }
 }
 
 test "of two machines with one token, only the second stays on air" with scenarios {
@@ -1657,7 +1666,7 @@ test "whatever their links did, just one of two machines plays once both can hea
         :act(which) => machines[which].act(script)
         :give_up(which) => machines[which].give_up()
         // It opens a connection, and gives up on it while its HELLO is still on the way.
-        :stall(which) => if not machines[which].is_signed_in {
+        :stall(which) => if not machines[which].is_signed_in and not machines[which].is_stood_down {
           expect receive(machines[which].connection) == []
           held_up.push(machines[which].connection)
           machines[which].give_up()
