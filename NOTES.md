@@ -1,7 +1,9 @@
 # Notes
 
 ## Open questions
-None.
+- Does rule 19 cover a client that signed in, and later got `BYE replaced`, `too_slow` or `too_long`?
+  It's taken not to. Such a client has a token, and keeps its place for up to 8 seconds if it goes on
+  sending, because closing it at once could cost it the `BYE` that tells it to go quiet.
 
 ## Rules that must always hold
 1. Exactly one source is live at every moment, and everyone is told of each switch, in the same order.

@@ -305,8 +305,8 @@ src/main.tests runs the whole server on a simulated network, src/model.tests com
 plain model on generated sessions, and test/ runs the built program under load.
 
 Three things are checked at run time, and would panic: that the server has a record of each client
-that it looks up, that its counts of turns and sign-ins don't overflow, and that it knows its port
-after the wait.
+that it looks up, that its counts of turns, connections and sign-ins don't overflow, and that it knows
+its port after the wait.
 
 ## The source
 - **air.stet** decides who is on air, and **playout.stet** tracks which playout systems are up.

@@ -1,4 +1,6 @@
 # Reviews
+Gaps 6, 10, 12 and 14, and the second review's bug, have since been fixed. The other gaps stay, as
+the owner decided.
 
 ## 2027-01-07, at a8a4049
 **No bug found.** All of this was tried on the built server, with real sockets and a real clock:
