@@ -285,7 +285,8 @@ about memory, or about how soon anything happens.
   source. Wrong tokens are limited only if they're under 16 bytes and come from a public address, so
   **nothing slows a guess at a real token.**
 - Which reason an `ERR` or any other `BYE` gives.
-- That just one of two machines with one token plays, if both follow this page and can hear the server.
+- That just one of two machines with one token plays, if both follow this page and can hear the
+  server.
 - That a healthy client stays connected, and that one whose connection ends is signed out.
 - That a client is signed out as soon as it's too slow, that a system then goes down, and the order
   of the notices when several are signed out at once.
