@@ -1,43 +1,35 @@
 # Notes
 
-## Open questions
-- Does rule 19 cover a client that signed in, and later got `BYE replaced`, `too_slow` or `too_long`?
-  It's taken not to. Such a client has a token, and keeps its place for up to 8 seconds if it goes on
-  sending, because closing it at once could cost it the `BYE` that tells it to go quiet.
-
 ## Rules that must always hold
 1. Exactly one source is live at every moment, and everyone is told of each switch, in the same order.
-2. Nobody takes the air from a studio that keeps up its heartbeats. Another studio gets it only
-   after the live one offered, that studio accepted, and the live one released.
+2. A source that keeps up its heartbeats, and hasn't signed off, never loses the air to a playout
+   system. A studio that does so loses it to another studio only after it offered, that studio
+   accepted, and it released.
 3. An offer that goes unanswered, or is accepted but never released, leaves the current source on air.
-4. When the heartbeats of a live studio, or of a live system that `--playout` lists, stop for too
-   long, any unfinished handover is canceled, and the best other playout system that's up goes on
-   air. If there's none, `automation` does.
-5. A studio that lost the air can't get it back with a late heartbeat, an old acceptance or any
+4. While a playout system is live, a signed-in studio can always take the air, and a handover that
+   this cancels can never be completed.
+5. A live studio, or a live system that `--playout` lists, loses the air to silence when its own
+   heartbeat timeout is up, and never sooner, whatever timeout any other source has. Any unfinished
+   handover is then canceled, and the best other playout system that's up goes on air. If there's
+   none, `automation` does.
+6. With `--playout`, no source stays live for its heartbeat timeout without a heartbeat of its own,
+   unless everyone has been told `DEADAIR` for that turn. While any playout system is up, there's no
+   such alarm, and the air never falls to one that's down.
+7. A studio that lost the air can't get it back with a late heartbeat, an old acceptance or any
    other old message.
-6. Nobody can speak for a source without its token.
-7. A slow or broken client doesn't hold up the others, or the fallback.
 8. A studio or a watched playout system that follows README.md is off the air before a restarted
    server, with the same heartbeat timeouts, tells anyone who is live.
-9. While a playout system is live, a signed-in studio can always take the air, and a handover that
-   this cancels can never be completed.
-10. The server never runs with a token of under 16 bytes or over 1,018.
-11. With `--playout`, no source stays live for its heartbeat timeout without a heartbeat of its own,
-    unless everyone has been told `DEADAIR` for that turn.
-12. While any playout system is up, there's no dead-air alarm, and the air never falls to one that's
-    down.
-13. No playout system takes the air from a source that keeps up its heartbeats and hasn't signed off.
-14. A studio loses the air to silence when its own timeout is up, and never sooner. That's the one
-    that `--studio-timeout` gives it, or else `--heartbeat-timeout`.
-15. One studio's timeout never changes how long another source may go without a heartbeat.
-16. The server never runs with more than 200 playout systems.
-17. The server never runs with an option that was given twice.
-18. A source's connection is only ever replaced by one that was opened after it, and one that was
+9. Nobody can speak for a source without its token.
+10. A source's connection is only ever replaced by one that was opened after it, and one that was
     signed out as too slow is never told `BYE replaced`.
-19. Connections that were refused don't keep a source out, whichever `BYE` they got, and a client that
-    sends one wrong line and waits still gets its `BYE`.
-20. Of two machines with one token that follow README.md and can hear the server, at most one stays on
+11. Of two machines with one token that follow README.md and can hear the server, at most one stays on
     air.
+12. A slow or broken client doesn't hold up the others, or the fallback.
+13. Connections that were refused before they signed in don't keep a source out, whichever `BYE` they
+    got. A client that sends one wrong first line and waits still gets its `BYE`, except that after the
+    wait at the start, a first line that looks like an HTTP request is closed with none.
+14. The server never runs with a token of under 16 bytes or over 1,018, with more than 200 playout
+    systems, or with an option that was given twice.
 
 ## Other rules
 - A message that the server reads exactly at its deadline is late.
