@@ -1,6 +1,7 @@
 // These tests run the real main on a simulated network and clock.
 import json
 import net
+import shlex
 import tasks
 import server/scenarios {
   HostProcess, becomes_true, checkpoint, close, kill, move_clock, send_sigterm, start,
@@ -11,22 +12,59 @@ const names: List<Text> = ["automation", "north", "south", "east", "spare", "tap
 
 fn token(name: Str) -> Text { "the-secret-token-of-{name}" }
 
-fn usual_tokens() -> Text { names.map(name => "{name}:{token(name)}").join(",") }
+fn tokens_for(sources: [Text]) -> Text { sources.map(name => "{name}:{token(name)}").join(",") }
 
-fn server_settings() -> List<Text> { ["--listen", "127.0.0.1:8090", "TOKENS={usual_tokens()}"] }
+const listening_line = "listening on 127.0.0.1:8090\n"
 
-// Starts the server, and waits until it says that clients can sign in.
-fn start_and_wait(settings: [Text] = []) {
-  since = checkpoint()
-  start(settings)
-  expect becomes_true(10s, () => since.output() == "listening on 127.0.0.1:8090\n")
+// The scene's clients call port 8090, so that's the address unless the options give one.
+fn command_line(options: [Text], tokens: Str) -> List<Text> {
+  var words: List<Text> = ["TOKENS={tokens}"]
+  if not options.any(option => option.starts_with("--listen")) {
+    words.extend(["--listen", "127.0.0.1:8090"])
+  }
+
+  words + options
 }
 
+fn with_no_server(scenario: fn()) { scenarios.run(main, autostart: false, scenario) }
+
+// This server is the scene's own, which `kill` and `send_sigterm` stop.
 fn with_server(options: [Text] = [], scenario: fn()) {
-  scenarios.run(main, autostart: false, () => {
-    start_and_wait(server_settings() + options)
+  with_no_server(() => {
+    start_server(options)
     scenario()
   })
+}
+
+// Starts the scene's own server, and waits until clients can sign in.
+fn start_server(options: [Text] = []) {
+  since = checkpoint()
+  start(command_line(options, tokens_for(names)))
+  expect becomes_true(10s, () => since.output() == listening_line)
+}
+
+// Starts a server that can be sent any signal, or run beside another. This doesn't wait for it.
+fn launch(options: [Text] = [], tokens: Str = tokens_for(names)) -> HostProcess {
+  start_command(shlex.join(command_line(options, tokens)))
+}
+
+// Launches a server while another has the port. It exits with 2 if it refuses its settings before
+// it tries to take the port, and otherwise with 1.
+fn launch_second(options: [Text] = [], tokens: Str = tokens_for(names)) -> HostProcess {
+  _ = launch()
+  wait(100ms)
+  launch(options, tokens)
+}
+
+fn wait_until_listening(server: HostProcess, timeout: Duration = 10s) {
+  expect becomes_true(timeout, () => server.stdout() == listening_line)
+}
+
+// Expects the server to exit at once because of a bad setting, and returns its message.
+fn complaint_of(server: HostProcess) -> Text {
+  expect server.wait_for_exit(100ms) == 2
+  expect server.stdout() == ""
+  server.stderr()
 }
 
 // Sends text on the named connection, and returns the lines that arrive. That takes 100 ms.
@@ -115,31 +153,22 @@ test "however many first lines are too long at once, each gets its goodbye" with
 }
 
 // The usual tokens, but for one source's.
-fn tokens_with(owner: Str, secret: Str) -> Text {
-  names.map(name => "{name}:{if name == owner { "{secret}" } else { token(name) }}").join(",")
-}
+fn tokens_with(owner: Str, secret: Str) -> Text { tokens_for(names).replace(token(owner), secret) }
 
-// Expects the server to exit at once, and to say nothing but what the limits are.
-fn expect_token_refusal(server: HostProcess) {
-  expect server.wait_for_exit(100ms) == 2
-  expect server.stdout() == ""
-  expect server.stderr() == "error: each token in TOKENS has to have 16 to 1,018 bytes\n"
-}
+const token_size_complaint = "error: each token in TOKENS has to have 16 to 1,018 bytes\n"
 
 test "the server doesn't start with a token that's too short or too long" with scenarios {
   secret = each("7351", "x".repeat(15), "x".repeat(1019), "é".repeat(510), "", "x".repeat(20_000))
   tokens = tokens_with(each(names), secret)
-  scenarios.run(main, autostart: false, () => {
-    _ = launch(5s)  // This has the port, so a server that tried to take it would exit with 1.
-    wait(100ms)
-    expect_token_refusal(launch(5s, tokens))
+  with_no_server(() => {
+    expect complaint_of(launch_second(tokens: tokens)) == token_size_complaint
   })
 }
 
 test "the shortest and longest tokens sign in, with either line ending" with scenarios {
   secret = each("x".repeat(16), "é".repeat(8), "x".repeat(1018), "é".repeat(509))
-  scenarios.run(main, autostart: false, () => {
-    _ = launch(1s, tokens_with("north", secret))
+  with_no_server(() => {
+    _ = launch(["--heartbeat-timeout=1s"], tokens_with("north", secret))
     wait(1.1s)
     expect send_text("lf", "HELLO {secret}\n").last() == "OK north"
     expect send_text("crlf", "HELLO {secret}\r\n").last() == "OK north"
@@ -190,9 +219,13 @@ test "however TOKENS is written, the server runs just when each token is safe an
   secret = token_of(size, piece)
   var entries = names.map(name => (copy name, token(name)))
   entries.insert(position, ("north", secret))
-  scenarios.run(main, autostart: false, () => {
-    server = launch(1ms, tokens_setting(entries, form))
-    if not 16 <= secret.size <= 1018 { return expect_token_refusal(server) }
+  with_no_server(() => {
+    server = launch(["--heartbeat-timeout=1ms"], tokens_setting(entries, form))
+    if not 16 <= secret.size <= 1018 {
+      expect complaint_of(server) == token_size_complaint
+      return
+    }
+
     wait(100ms)
     for index, entry in entries {
       expect send("client {index}", "HELLO {entry.1}").last() == "OK {entry.0}"
@@ -345,7 +378,7 @@ test "a restart puts automation on air, and makes earlier messages stale" with s
   with_sources(script => {
     script.run("north", "TAKE #0")
     kill()
-    start_and_wait()
+    start_server()
     close("north")
     expect sign_in("north")[0].ends_with(" automation start")
     script.refused("north", "TAKE #0", "stale")
@@ -366,7 +399,7 @@ test "a restarted server signs nobody in for one heartbeat timeout" with scenari
     wait(Duration.from_ms(since.at + 1990 - checkpoint().at))
     expect since.output() == ""
     wait(100ms)
-    expect since.output() == "listening on 127.0.0.1:8090\n"
+    expect since.output() == listening_line
 
     close("south")
     greeting = sign_in("south")
@@ -376,38 +409,27 @@ test "a restarted server signs nobody in for one heartbeat timeout" with scenari
   })
 }
 
-// Starts a server that can be sent a signal, or run beside another.
-fn launch(
-  heartbeat_timeout: Duration,
-  tokens: Str = usual_tokens(),
-  options: Str = "",
-) -> HostProcess {
-  start_command(
-    "TOKENS='{tokens}' --listen 127.0.0.1:8090 --heartbeat-timeout {heartbeat_timeout} {options}"
-  )
-}
-
 test "the wait at the start is the longest heartbeat timeout that any source has" with scenarios {
   (list, longest) = each(("van=8s,boat=1s", 8s), ("van=3s,boat=7s,north=4s", 7s), ("boat=1s", 2s))
-  scenarios.run(main, autostart: false, () => {
-    server = launch(2s, options: "--studio-timeout {list}")
+  with_no_server(() => {
+    server = launch(["--heartbeat-timeout=2s", "--studio-timeout={list}"])
     wait(longest - 50ms)
     expect server.stdout() == ""
     expect sign_in("north") == ["BYE starting"]
     wait(100ms)
-    expect server.stdout() == "listening on 127.0.0.1:8090\n"
+    expect server.stdout() == listening_line
   })
 }
 
 // Signs north in and puts it on air, and returns its turn.
 fn put_north_on_air(server: HostProcess) -> Int {
-  expect becomes_true(10s, () => server.stdout() != "")
+  wait_until_listening(server)
   turn_in(send("north", "TAKE {turn_in(sign_in("north")[0])}")[0])
 }
 
 test "during the wait, any first line gets the same goodbye" with scenarios {
-  scenarios.run(main, autostart: false, () => {
-    server = launch(5s)
+  with_no_server(() => {
+    server = launch(["--heartbeat-timeout=5s"])
     wait(100ms)
     for line in [
       "",
@@ -423,15 +445,15 @@ test "during the wait, any first line gets the same goodbye" with scenarios {
 
     // What counts is when the line arrives, and not when the connection was made.
     expect send_text("early", "HELLO ") == []
-    expect becomes_true(5s, () => server.stdout() != "")
+    wait_until_listening(server, 5s)
     expect send("early", token("north")).last() == "OK north"
   })
 }
 
 test "a wrong token during the wait doesn't count as a guess" with scenarios {
   with Net = PublicNet {} {
-    scenarios.run(main, autostart: false, () => {
-      _ = launch(2s)
+    with_no_server(() => {
+      _ = launch(["--heartbeat-timeout=2s"])
       wait(1s)
       early = tasks.map_index(40, guess => send("early {guess}", "HELLO {guess}"))
       expect early.all(reply => reply == ["BYE starting"])
@@ -443,10 +465,10 @@ test "a wrong token during the wait doesn't count as a guess" with scenarios {
 }
 
 test "neither a port that's in use nor a signal has to sit out the wait" with scenarios {
-  scenarios.run(main, autostart: false, () => {
-    first = launch(60s)
+  with_no_server(() => {
+    first = launch(["--heartbeat-timeout=60s"])
     wait(1s)
-    expect launch(60s).wait_for_exit(1s) == 1
+    expect launch(["--heartbeat-timeout=60s"]).wait_for_exit(1s) == 1
     first.signal(each(:term, :int))
     expect first.wait_for_exit(1s) == 0
     expect first.stdout() == ""
@@ -454,8 +476,8 @@ test "neither a port that's in use nor a signal has to sit out the wait" with sc
 }
 
 test "a server that's stopped during the wait never says that it's listening" with scenarios {
-  scenarios.run(main, autostart: false, () => {
-    server = launch(2s)
+  with_no_server(() => {
+    server = launch(["--heartbeat-timeout=2s"])
     wait(1.5s)
     expect send_text("slow", "HEL") == []  // This makes the shutdown outlast the wait.
     server.signal(:term)
@@ -467,8 +489,8 @@ test "a server that's stopped during the wait never says that it's listening" wi
 }
 
 test "a server that has given up its port confirms no heartbeat" with scenarios {
-  scenarios.run(main, autostart: false, () => {
-    server = launch(5s)
+  with_no_server(() => {
+    server = launch(["--heartbeat-timeout=5s"])
     turn = put_north_on_air(server)
     expect send_text("north", "HEARTB") == []  // A shutdown waits for the rest of a line.
     server.signal(:term)
@@ -494,9 +516,10 @@ test "however the server is restarted, a studio is off air before anyone is told
   usual_ms = 500 + extra_timeout
   is_listed = each(false, true)
   timeout_ms = if is_listed { 500 + extra_own_timeout } else { usual_ms }
-  options = if is_listed { "--studio-timeout north={timeout_ms}ms" } else { "" }
-  scenarios.run(main, autostart: false, () => {
-    earlier = launch(usual_ms * 1ms, options: options)
+  var options: List<Text> = ["--heartbeat-timeout={usual_ms}ms"]
+  if is_listed { options.push("--studio-timeout=north={timeout_ms}ms") }
+  with_no_server(() => {
+    earlier = launch(options)
     heartbeat = "HEARTBEAT {put_north_on_air(earlier)}\n"
     var on_air_until = checkpoint().at + timeout_ms
     expect send_text("north", heartbeat) == ["OK"]
@@ -520,7 +543,7 @@ test "however the server is restarted, a studio is off air before anyone is told
       },
       () => {
         wait(10ms + downtime * 1ms)  // The earlier run needs a moment to free its port.
-        _ = launch(usual_ms * 1ms, options: options)
+        _ = launch(options)
         first_sign_in_within(max(usual_ms, timeout_ms) * 1ms + 300ms)
       },
     )
@@ -547,7 +570,7 @@ test "runs start at turns that are far apart" with scenarios {
     for run in 0..20 {
       first_turns.push(turn_in(send("run {run}", "HELLO {token("north")}")[0]))
       kill()
-      start_and_wait()
+      start_server()
     }
 
     first_turns.sort()
@@ -992,29 +1015,20 @@ const playout_options: List<Text> = ["--playout=automation,spare,tape", "--heart
 
 test "the server doesn't start with a bad list of playout systems" with scenarios {
   list = each("spare,automation", "automation,spare,spare", "automation,nobody", "automation,", "")
-  scenarios.run(main, autostart: false, () => {
-    _ = launch(5s)  // This has the port, so a server that tried to take it would exit with 1.
-    wait(100ms)
-    server = start_command("TOKENS='{usual_tokens()}' --listen 127.0.0.1:8090 --playout '{list}'")
-    expect server.wait_for_exit(100ms) == 2
-    expect server.stderr().contains("--playout")
+  with_no_server(() => {
+    expect complaint_of(launch_second(["--playout", list])).contains("--playout")
   })
 }
 
 test "the server starts with 200 playout systems, and not with 201" with scenarios {
   listed = List.filled_by(201, rank => if rank == 0 { "automation" } else { "system-{rank}" })
-  tokens = listed.map(name => "{name}:{token(name)}").join(",")
-  command = "TOKENS='{tokens}' --listen 127.0.0.1:8090 --playout"
-  scenarios.run(main, autostart: false, () => {
-    server = start_command("{command} {listed[..200].join(",")}")
-    expect becomes_true(10s, () => server.stdout() != "")
+  with_no_server(() => {
+    wait_until_listening(launch(["--playout", listed[..200].join(",")], tokens_for(listed)))
     expect sign_in("automation")[2..]
       == listed[..200].map(name => "DOWN {name}") + ["OK automation"]
 
-    // The first has the port, so a server that tried to take it would exit with 1.
-    refused = start_command("{command} {listed.join(",")}")
-    expect refused.wait_for_exit(100ms) == 2
-    expect refused.stderr() == "error: --playout can list at most 200 systems\n"
+    second = launch(["--playout", listed.join(",")], tokens_for(listed))
+    expect complaint_of(second) == "error: --playout can list at most 200 systems\n"
   })
 }
 
@@ -1309,14 +1323,6 @@ test "of the systems and studios that end dead air at once, exactly one goes on 
   })
 }
 
-// Starts a server with these options, while another has the port. It exits with 2 if it refuses
-// them, and otherwise with 1.
-fn launch_second(options: Str) -> HostProcess {
-  _ = launch(5s)
-  wait(100ms)
-  start_command("TOKENS='{usual_tokens()}' --listen 127.0.0.1:8090 {options}")
-}
-
 test "the server doesn't start with a bad list of studio timeouts" with scenarios {
   list = each(
     "van",
@@ -1335,19 +1341,17 @@ test "the server doesn't start with a bad list of studio timeouts" with scenario
     "boat=1s,van=-8s",
     "van=8s,boat=1s,van=9s",
   )
-  scenarios.run(main, autostart: false, () => {
-    server = launch_second("--studio-timeout '{list}'")
-    expect server.wait_for_exit(100ms) == 2
-    expect server.stderr().contains("--studio-timeout")
+  with_no_server(() => {
+    expect complaint_of(launch_second(["--studio-timeout", list])).contains("--studio-timeout")
   })
 }
 
 test "a source can have its own timeout unless it's a playout system" with scenarios {
   with_server(options: ["--studio-timeout=spare=8s"], () => {
     expect sign_in("spare").last() == "OK spare"
-    server = launch_second("--studio-timeout spare=8s --playout automation,spare")
-    expect server.wait_for_exit(100ms) == 2
-    expect server.stderr() == "error: each name in --studio-timeout has to be a studio in TOKENS\n"
+    second = launch(["--studio-timeout", "spare=8s", "--playout", "automation,spare"])
+    expect complaint_of(second)
+      == "error: each name in --studio-timeout has to be a studio in TOKENS\n"
   })
 }
 
@@ -1365,8 +1369,8 @@ test "a studio's time is written as for the other options" with scenarios {
     ("--help", false),
   )
   option = each("--heartbeat-timeout=", "--studio-timeout=van=")
-  scenarios.run(main, autostart: false, () => {
-    expect launch_second("'{option}{time}'").wait_for_exit(100ms) == if is_valid { 1 } else { 2 }
+  with_no_server(() => {
+    expect launch_second(["{option}{time}"]).wait_for_exit(100ms) == if is_valid { 1 } else { 2 }
   })
 }
 
@@ -1383,13 +1387,9 @@ const option_values: List<(Text, Text, Text)> = [
 test "the server doesn't start with an option that's given twice" with scenarios {
   (option, first, other) = each(option_values)
   twice = "{option}{each(" ", "=")}{first} {option}{each(" ", "=")}{each(first, other)}"
-  listen = if option == "--listen" { "" } else { "--listen 127.0.0.1:8090" }
-  scenarios.run(main, autostart: false, () => {
-    _ = launch(5s)  // This has the port, so a server that tried to take it would exit with 1.
-    wait(100ms)
-    server = start_command("TOKENS='{usual_tokens()}' {listen} {twice}")
-    expect server.wait_for_exit(100ms) == 2
-    expect server.stderr().lines()[0].contains(option)
+  with_no_server(() => {
+    second = launch_second(twice.words().map(word => copy word))
+    expect complaint_of(second).lines()[0].contains(option)
   })
 }
 
