@@ -76,7 +76,11 @@ fn send(connection: Str, line: Str) -> List<Text> { send_text(connection, "{line
 
 fn receive(connection: Str) -> List<Text> { send_text(connection, "") }
 
-fn sign_in(name: Str) -> List<Text> { send(name, "HELLO {token(name)}") }
+// The connection has the source's own name, unless it's given another.
+fn sign_in(name: Str, on: Str? = none) -> List<Text> { send(on else name, "HELLO {token(name)}") }
+
+// Only a connection that's signed in has a bad line answered, and this one has to have no news.
+fn expect_signed_in(connection: Str) { expect send(connection, "DANCE") == ["ERR bad_command"] }
 
 // Sends text, and expects the server to say goodbye and close the connection.
 fn expect_goodbye(connection: Str, text: Str, reason: Str) {
@@ -124,9 +128,10 @@ fn Script.receive(self, connection: Str) -> List<Text> { @shorten(receive(connec
 // Sends a command that has to succeed.
 fn Script.run(self, connection: Str, line: Str) { expect @send(connection, line).last() == "OK" }
 
-// Sends a command that has to be refused.
-fn Script.refused(self, connection: Str, line: Str, reason: Str) {
-  expect @send(connection, line).last() == "ERR {reason}"
+// Sends a command that has to be refused. Its sender may first hear only the `unread` notices,
+// which earlier steps have caused.
+fn Script.refused(self, connection: Str, line: Str, reason: Str, unread: [Text] = []) {
+  expect @send(connection, line) == unread + ["ERR {reason}"]
 }
 
 test "a token decides who a client is" with scenarios {
@@ -286,8 +291,8 @@ test "no token is logged or sent to anyone, even one that comes in the wrong pla
     secret = token("east")
     expect_goodbye("a", "{secret}\n", "hello_first")
     expect_goodbye("b", "HELLO {secret}x\n", "bad_token")
-    expect script.send("north", "HELLO {secret}") == ["ERR bad_command"]
-    expect script.send("automation", "OFFER #0 {secret}") == ["ERR not_connected"]
+    script.refused("north", "HELLO {secret}", "bad_command")
+    script.refused("automation", "OFFER #0 {secret}", "not_connected")
     expect script.shorten(sign_in("east")) == ["LIVE #0 automation start", "OK east"]
     close("east")
     expect script.receive("south") == []
@@ -299,9 +304,9 @@ test "no token is logged or sent to anyone, even one that comes in the wrong pla
 test "a source that signs in again replaces its old connection" with scenarios {
   with_server(() => {
     _ = sign_in("north")
-    _ = send("new", "HELLO {token("north")}")
+    _ = sign_in("north", on: "new")
     expect_goodbye("north", "", "replaced")
-    expect send("new", "DANCE") == ["ERR bad_command"]
+    expect_signed_in("new")
   })
 }
 
@@ -311,7 +316,7 @@ test "only a client that has signed in may stay silent" with scenarios {
     expect receive("stranger") == []
     wait(3m)
     expect_goodbye("stranger", "", "idle")
-    expect send("north", "DANCE") == ["ERR bad_command"]
+    expect_signed_in("north")
   })
 }
 
@@ -353,10 +358,10 @@ test "nobody can take the air from a studio, or sign it off" with scenarios {
     script.refused("automation", "TAKE #0", "not_a_studio")
     script.refused("automation", "SIGNOFF #0", "not_a_studio")
     script.run("north", "TAKE #0")
-    script.refused("south", "TAKE #0", "stale")
+    script.refused("south", "TAKE #0", "stale", unread: ["LIVE #1 north takeover"])
     script.refused("south", "TAKE #1", "studio_live")
     script.refused("south", "SIGNOFF #1", "not_yours")
-    script.refused("automation", "SIGNOFF #1", "not_yours")
+    script.refused("automation", "SIGNOFF #1", "not_yours", unread: ["LIVE #1 north takeover"])
     expect script.receive("north") == []
   })
 }
@@ -568,7 +573,7 @@ test "runs start at turns that are far apart" with scenarios {
   with_server(() => {
     var first_turns = List<Int>()
     for run in 0..20 {
-      first_turns.push(turn_in(send("run {run}", "HELLO {token("north")}")[0]))
+      first_turns.push(turn_in(sign_in("north", on: "run {run}")[0]))
       kill()
       start_server()
     }
@@ -611,7 +616,7 @@ test "only the live studio's heartbeats count" with scenarios {
   with_sources(script => {
     script.run("north", "TAKE #0")
     wait(4s)
-    script.refused("south", "HEARTBEAT #1", "not_yours")
+    script.refused("south", "HEARTBEAT #1", "not_yours", unread: ["LIVE #1 north takeover"])
     script.refused("north", "HEARTBEAT #0", "stale")
     script.run("north", "STATUS")
     wait(700ms)
@@ -689,7 +694,10 @@ test "a client that stops reading delays no fallback, and is dropped after 60 se
     wait(50s)
     expect not since.was_logged("signed out: south")
     wait(6s)
-    expect send("automation", "OFFER {turn + 2} south").last() == "ERR not_connected"
+    script.refused("automation", "OFFER {turn + 2} south", "not_connected", unread: [
+      "LIVE {turn + 1} north takeover",
+      "LIVE {turn + 2} automation silence",
+    ])
   })
 }
 
@@ -705,7 +713,7 @@ test "a studio that was dropped for falling behind can't be offered the air" wit
 // Signs south in on that connection, and lets it fall behind until it's signed out. That uses up
 // 5,000 turns, so this returns a Script that starts after them.
 fn Script.drop_south(self, connection: Str) -> Script {
-  expect send(connection, "HELLO {token("south")}").last() == "OK south"
+  expect sign_in("south", on: connection).last() == "OK south"
   since = checkpoint()
   @switch_often(5000)
   expect since.was_logged("signed out: south")
@@ -726,7 +734,7 @@ test "a connection that was dropped isn't told that a later one replaced it" wit
   with_sources(script => {
     close("south")
     _ = script.drop_south("first")
-    for connection in ["second", "third"] { _ = send(connection, "HELLO {token("south")}") }
+    for connection in ["second", "third"] { _ = sign_in("south", on: connection) }
     expect_goodbye("second", "", "replaced")
     expect receive("first").last() == "BYE too_slow"
     expect send("third", "STATUS").last() == "OK"
@@ -771,7 +779,7 @@ test "the air changes hands at the release, and everyone is told" with scenarios
 test "each step of a handover has to come in order, from the right source" with scenarios {
   with_sources(script => {
     script.run("north", "TAKE #0")
-    script.refused("south", "OFFER #1 south", "not_yours")
+    script.refused("south", "OFFER #1 south", "not_yours", unread: ["LIVE #1 north takeover"])
     script.refused("north", "OFFER #1 north", "already_live")
     script.refused("north", "OFFER #1 automation", "not_a_studio")
     script.refused("south", "ACCEPT #2", "stale")
@@ -795,7 +803,12 @@ test "an offer that goes unanswered leaves the live studio on air" with scenario
 
     // The old offer's acceptance doesn't count for a new one.
     script.run("north", "OFFER #1 south")
-    script.refused("south", "ACCEPT #2", "stale")
+    script.refused("south", "ACCEPT #2", "stale", unread: [
+      "LIVE #1 north takeover",
+      "OFFERED #2 south",
+      "CANCELED #2 unanswered",
+      "OFFERED #3 south",
+    ])
     script.refused("north", "RELEASE #3", "not_accepted")
   })
 }
@@ -808,40 +821,36 @@ test "an offer that is accepted but never released leaves the live studio on air
     script.run("south", "ACCEPT #2")
     expect script.stay_live(59) == ["ACCEPTED #2 south"]
     expect script.stay_live(2) == ["CANCELED #2 unreleased"]
-    expect script.send("north", "RELEASE #2") == ["ERR stale"]
+    script.refused("north", "RELEASE #2", "stale")
     expect script.send("north", "STATUS") == ["LIVE #1 north takeover", "OK"]
   })
-}
-
-// Expects north to hear nothing for just under that long, and then the notice.
-fn Script.expect_after(self, time: Duration, notice: Str) {
-  wait(time - 400ms)
-  expect @receive("north") == []
-  wait(300ms)
-  expect @receive("north") == [notice]
 }
 
 test "each timeout is set by its own option" with scenarios {
   options: List<Text> = ["--heartbeat-timeout=2s", "--accept-timeout=7s", "--release-timeout=11s"]
   with_sources(options: options, script => {
+    offered_at = checkpoint().at
     script.run("automation", "OFFER #0 north")
     expect script.receive("north") == ["OFFERED #1 north"]
-    script.expect_after(7s, "CANCELED #1 unanswered")
+    script.expect_timeout(offered_at, ["north"], ["CANCELED #1 unanswered"], 7s)
 
     script.run("automation", "OFFER #0 north")
+    accepted_at = checkpoint().at
     script.run("north", "ACCEPT #2")
-    script.expect_after(11s, "CANCELED #2 unreleased")
+    script.expect_timeout(accepted_at, ["north"], ["CANCELED #2 unreleased"], 11s)
 
+    taken_at = checkpoint().at
     script.run("north", "TAKE #0")
-    script.expect_after(2s, "LIVE #4 automation silence")
+    script.expect_timeout(taken_at, ["north"], ["LIVE #4 automation silence"], 2s)
   })
 }
 
 test "an acceptance can bring the deadline forward" with scenarios {
   with_sources(options: ["--release-timeout=2s"], script => {
     script.run("automation", "OFFER #0 north")
+    accepted_at = checkpoint().at
     script.run("north", "ACCEPT #1")
-    script.expect_after(2s, "CANCELED #1 unreleased")
+    script.expect_timeout(accepted_at, ["north"], ["CANCELED #1 unreleased"], 2s)
   })
 }
 
@@ -865,7 +874,7 @@ test "a studio can take over when automation has crashed in a handover" with sce
     notices: List<Text> = ["CANCELED #1 turn_ended", "LIVE #2 north takeover"]
     expect script.send("north", "TAKE #0") == notices + ["OK"]
     expect script.receive("south") == notices
-    expect script.send("north", "HEARTBEAT #1") == ["ERR stale"]
+    script.refused("north", "HEARTBEAT #1", "stale")
     expect script.send("north", "HEARTBEAT #2") == ["OK"]
   })
 }
@@ -878,8 +887,8 @@ test "a takeover cancels automation's offer to another studio for good" with sce
     notices: List<Text> = ["CANCELED #1 turn_ended", "LIVE #2 south takeover"]
     expect script.send("south", "TAKE #0") == notices + ["OK"]
     for name in ["automation", "north"] { expect script.receive(name) == notices }
-    expect script.send("north", "ACCEPT #1") == ["ERR stale"]
-    expect script.send("automation", "RELEASE #1") == ["ERR stale"]
+    script.refused("north", "ACCEPT #1", "stale")
+    script.refused("automation", "RELEASE #1", "stale")
 
     for _ in 0..35 {
       wait(1s)
@@ -895,9 +904,9 @@ test "a refused takeover leaves automation's handover standing" with scenarios {
     script.run("automation", "OFFER #0 north")
     script.run("north", "ACCEPT #1")
     for name in ["automation", "south"] { _ = receive(name) }
-    expect script.send("south", "TAKE #1") == ["ERR stale"]
-    expect script.send("automation", "TAKE #0") == ["ERR not_a_studio"]
-    expect script.send("automation", "OFFER #0 south") == ["ERR busy"]
+    script.refused("south", "TAKE #1", "stale")
+    script.refused("automation", "TAKE #0", "not_a_studio")
+    script.refused("automation", "OFFER #0 south", "busy")
     expect script.receive("north") == []
     expect script.send("automation", "RELEASE #1") == ["LIVE #1 north handover", "OK"]
   })
@@ -908,7 +917,7 @@ test "a studio's handover can't be cut short by a takeover" with scenarios {
     script.run("north", "TAKE #0")
     script.run("north", "OFFER #1 south")
     script.run("south", "ACCEPT #2")
-    expect script.send("south", "TAKE #1") == ["ERR studio_live"]
+    script.refused("south", "TAKE #1", "studio_live")
     expect script.send("south", "STATUS")
       == ["LIVE #1 north takeover", "OFFERED #2 south", "ACCEPTED #2 south", "OK"]
   })
@@ -920,9 +929,11 @@ test "silence cancels a handover, and its acceptance is then worthless" with sce
     script.run("north", "OFFER #1 south")
     script.run("south", "ACCEPT #2")
     wait(5s)
-    expect script.receive("south") == ["CANCELED #2 turn_ended", "LIVE #3 automation silence"]
-    script.refused("north", "RELEASE #2", "stale")
-    script.refused("automation", "RELEASE #2", "stale")
+    handover: List<Text> = ["LIVE #1 north takeover", "OFFERED #2 south", "ACCEPTED #2 south"]
+    fallback: List<Text> = ["CANCELED #2 turn_ended", "LIVE #3 automation silence"]
+    expect script.receive("south") == fallback
+    script.refused("north", "RELEASE #2", "stale", unread: ["ACCEPTED #2 south"] + fallback)
+    script.refused("automation", "RELEASE #2", "stale", unread: handover + fallback)
     script.refused("south", "ACCEPT #2", "stale")
     script.refused("south", "HEARTBEAT #2", "stale")
   })
@@ -932,13 +943,19 @@ test "either side can call a handover off, and nobody else can" with scenarios {
   with_sources(script => {
     script.run("north", "TAKE #0")
     script.run("north", "OFFER #1 south")
-    script.refused("automation", "CANCEL #2", "not_yours")
+    script.refused("automation", "CANCEL #2", "not_yours", unread: [
+      "LIVE #1 north takeover",
+      "OFFERED #2 south",
+    ])
     expect script.send("north", "CANCEL #2") == ["CANCELED #2 withdrawn", "OK"]
 
     script.run("north", "OFFER #1 south")
     script.run("south", "ACCEPT #3")
     expect script.send("south", "CANCEL #3") == ["CANCELED #3 declined", "OK"]
-    script.refused("north", "RELEASE #3", "stale")
+    script.refused("north", "RELEASE #3", "stale", unread: [
+      "ACCEPTED #3 south",
+      "CANCELED #3 declined",
+    ])
   })
 }
 
@@ -960,7 +977,7 @@ test "an acceptance doesn't carry over to a new connection" with scenarios {
   with_sources(script => {
     script.run("automation", "OFFER #0 south")
     script.run("south", "ACCEPT #1")
-    expect script.send("new", "HELLO {token("south")}") == ["LIVE #0 automation start", "OK south"]
+    expect script.shorten(sign_in("south", on: "new")) == ["LIVE #0 automation start", "OK south"]
     expect script.receive("automation") == ["ACCEPTED #1 south", "CANCELED #1 disconnected"]
     script.refused("new", "ACCEPT #1", "stale")
   })
@@ -1037,20 +1054,20 @@ test "without --playout, automation isn't watched, and any other source is a stu
   with_sources(options: ["--heartbeat-timeout=2s"], script => {
     expect script.shorten(sign_in("spare")) == ["LIVE #0 automation start", "OK spare"]
     expect script.send("automation", "HEARTBEAT #0") == ["OK"]
-    expect script.send("automation", "SIGNOFF #0") == ["ERR not_a_studio"]
+    script.refused("automation", "SIGNOFF #0", "not_a_studio")
     wait(10s)
     expect script.send("north", "STATUS") == ["LIVE #0 automation start", "OK"]
     expect script.send("spare", "TAKE #0") == ["LIVE #1 spare takeover", "OK"]
-    script.refused("automation", "HEARTBEAT #1", "not_yours")
+    script.refused("automation", "HEARTBEAT #1", "not_yours", unread: ["LIVE #1 spare takeover"])
   })
 }
 
 test "a playout system isn't a studio, whether or not it's connected" with scenarios {
   with_sources(options: playout_options, script => {
     _ = sign_in("spare")
-    expect script.send("spare", "TAKE #0") == ["ERR not_a_studio"]
-    expect script.send("automation", "OFFER #0 spare") == ["ERR not_a_studio"]
-    expect script.send("automation", "OFFER #0 tape") == ["ERR not_a_studio"]
+    script.refused("spare", "TAKE #0", "not_a_studio")
+    script.refused("automation", "OFFER #0 spare", "not_a_studio")
+    script.refused("automation", "OFFER #0 tape", "not_a_studio")
   })
 }
 
@@ -1095,12 +1112,12 @@ test "a playout system is up from a current heartbeat until it's silent or signe
   with_sources(options: playout_options, script => {
     script.causes("north", "TAKE #0", ["south"], ["LIVE #1 north takeover"])
     _ = sign_in("tape")
-    expect script.send("tape", "HEARTBEAT #0") == ["ERR stale"]
+    script.refused("tape", "HEARTBEAT #0", "stale")
     script.causes("tape", "HEARTBEAT #1", ["north", "south"], ["UP tape"])
     last_heartbeat = script.beat(["tape", "north"], "#1")
     wait(1s)
     _ = script.beat(["north"], "#1")
-    expect script.send("tape", "HEARTBEAT #2") == ["ERR stale"]
+    script.refused("tape", "HEARTBEAT #2", "stale")
     script.expect_timeout(last_heartbeat, ["tape", "north", "south"], ["DOWN tape"])
 
     script.causes("tape", "HEARTBEAT #1", ["north", "south"], ["UP tape"])
@@ -1150,7 +1167,7 @@ test "a silent studio is followed by the best system that's up, which can hand o
     script.expect_timeout(north_heard_at, others, ["LIVE #2 tape silence"])
 
     _ = script.beat(["tape"], "#2")
-    expect script.send("tape", "SIGNOFF #2") == ["ERR no_standby"]
+    script.refused("tape", "SIGNOFF #2", "no_standby")
     script.causes("tape", "OFFER #2 south", others, ["OFFERED #3 south"])
     script.causes("south", "ACCEPT #3", others, ["ACCEPTED #3 south"])
     script.causes("tape", "RELEASE #3", others, ["LIVE #3 south handover"])
@@ -1159,19 +1176,19 @@ test "a silent studio is followed by the best system that's up, which can hand o
 
 test "a system that signs in again is down, and a sign-off passes it over" with scenarios {
   with_standbys(script => {
-    expect script.send("spare", "TAKE #0") == ["ERR not_a_studio"]
-    expect script.send("automation", "OFFER #0 spare") == ["ERR not_a_studio"]
-    expect script.send("spare", "SIGNOFF #0") == ["ERR not_yours"]
-    expect script.send("north", "HEARTBEAT #0") == ["ERR not_yours"]
+    script.refused("spare", "TAKE #0", "not_a_studio")
+    script.refused("automation", "OFFER #0 spare", "not_a_studio")
+    script.refused("spare", "SIGNOFF #0", "not_yours")
+    script.refused("north", "HEARTBEAT #0", "not_yours")
 
-    expect send("new", "HELLO {token("spare")}")[1..]
+    expect sign_in("spare", on: "new")[1..]
       == ["UP automation", "DOWN spare", "UP tape", "OK spare"]
     others = all_but(["spare"])
     script.expect_heard(others, ["DOWN spare"])
     script.causes("automation", "SIGNOFF #0", others + ["new"], ["LIVE #1 tape signoff"])
     close("new")
     script.expect_heard(others, [])
-    expect script.send("tape", "OFFER #1 spare") == ["ERR not_a_studio"]
+    script.refused("tape", "OFFER #1 spare", "not_a_studio")
   })
 }
 
@@ -1194,7 +1211,7 @@ test "a start is dead air until a system comes up, and a better one waits its tu
 
     script.causes("spare", "HEARTBEAT #0", present, ["UP spare", "LIVE #1 spare recovered"])
     _ = script.beat(["spare"], "#1")
-    expect script.send("automation", "HEARTBEAT #0") == ["ERR stale"]
+    script.refused("automation", "HEARTBEAT #0", "stale")
     script.causes("automation", "HEARTBEAT #1", present, ["UP automation"])
     script.causes("spare", "SIGNOFF #1", present, ["LIVE #2 automation signoff"])
   })
@@ -1214,8 +1231,8 @@ test "a standby steps in when automation hangs in a handover" with scenarios {
     ])
 
     _ = script.beat(["spare", "tape"], "#2")
-    expect script.send("automation", "HEARTBEAT #0") == ["ERR stale"]
-    expect script.send("automation", "RELEASE #1") == ["ERR stale"]
+    script.refused("automation", "HEARTBEAT #0", "stale")
+    script.refused("automation", "RELEASE #1", "stale")
     expect script.send("automation", "STATUS")
       == ["LIVE #2 spare silence", "DOWN automation", "UP spare", "UP tape", "OK"]
     script.causes("south", "TAKE #2", everyone, ["LIVE #3 south takeover"])
@@ -1276,7 +1293,7 @@ test "automation by itself falls silent into dead air, once, and recovers" with 
     wait(10s)
     script.expect_heard(present, [])
 
-    expect script.send("automation", "HEARTBEAT #1") == ["ERR stale"]
+    script.refused("automation", "HEARTBEAT #1", "stale")
     script.causes("automation", "OFFER #2 north", studios, ["OFFERED #3 north"])
     expect script.send("automation", "STATUS")
       == ["LIVE #2 automation silence", "DEADAIR #2", "OFFERED #3 north", "DOWN automation", "OK"]
@@ -1416,7 +1433,7 @@ test "a listed studio outlasts a drop, and loses the air at its own timeout" wit
     wait(6s)
     last_heartbeat = script.beat(["van"], "#1")
     script.expect_timeout(last_heartbeat, outside_crew, ["LIVE #2 automation silence"], 8s)
-    expect script.send("van", "HEARTBEAT #1") == ["ERR stale"]
+    script.refused("van", "HEARTBEAT #1", "stale")
   })
 }
 
@@ -1456,7 +1473,7 @@ test "neither a lost connection nor a new one moves a listed studio's deadline" 
     last_heartbeat = script.beat(["van"], "#1")
     close("van")
     wait(4s)
-    expect script.send("north", "TAKE #1") == ["ERR studio_live"]
+    script.refused("north", "TAKE #1", "studio_live")
     wait(1s)
     expect script.shorten(sign_in("van")) == ["LIVE #1 van takeover", "OK van"]
     script.expect_timeout(last_heartbeat, outside_crew, ["LIVE #2 automation silence"], 8s)
@@ -1535,7 +1552,7 @@ test "an early connection's HELLO takes no system down, and is late only for its
     expect_goodbye("first", "HELLO {token("spare")}\n", "replaced")
     _ = script.beat(["automation", "spare"], "#1")
     expect_goodbye("second", "HELLO {token("nobody")}\n", "bad_token")
-    expect script.send("third", "HELLO {token("south")}")
+    expect script.shorten(sign_in("south", on: "third"))
       == ["LIVE #1 automation recovered", "UP automation", "UP spare", "OK south"]
   })
 }
@@ -1547,7 +1564,7 @@ test "a held-up HELLO signs in a source that's signed out" with scenarios {
     close("van")
     wait(100ms)
     for connection in ["first", "third"] {
-      expect script.send(connection, "HELLO {token("van")}")
+      expect script.shorten(sign_in("van", on: connection))
         == ["LIVE #0 automation start", "OK van"]
     }
 
@@ -1592,7 +1609,7 @@ test "whatever order the HELLOs come in, a source keeps the connection that was 
         }
       }
 
-      for _, link in current { expect send("{link}", "DANCE") == ["ERR bad_command"] }
+      for _, link in current { expect_signed_in("{link}") }
     }
   })
 }
@@ -1616,7 +1633,7 @@ fn Machine.give_up(edit self) {
 // Does what README.md asks of it each second, while van is live in turn #1.
 fn Machine.act(edit self, script: Script) {
   if @is_stood_down { return }
-  var heard = if @is_signed_in { List<Text>() } else { send(@connection, "HELLO {token("van")}") }
+  var heard = if @is_signed_in { List<Text>() } else { sign_in("van", on: @connection) }
   if heard.has("OK van") { @is_signed_in = true }
   sent_at = checkpoint().at
   if @is_signed_in { heard = script.send(@connection, "HEARTBEAT #1") }
@@ -1635,7 +1652,7 @@ test "of two machines with one token, only the second stays on air" with scenari
     expect first.is_playing()
 
     var second = Machine { connection: "laptop", is_signed_in: true }
-    expect script.send("laptop", "HELLO {token("van")}") == ["LIVE #1 van takeover", "OK van"]
+    expect script.shorten(sign_in("van", on: "laptop")) == ["LIVE #1 van takeover", "OK van"]
     for _ in 0..9 {
       first.act(script)
       second.act(script)
@@ -1671,9 +1688,7 @@ test "whatever their links did, just one of two machines plays once both can hea
           held_up.push(machines[which].connection)
           machines[which].give_up()
         }
-        :late_hello => if held_up.pop() is some(connection) {
-          _ = send(connection, "HELLO {token("van")}")
-        }
+        :late_hello => if held_up.pop() is some(connection) { _ = sign_in("van", on: connection) }
       }
     }
 
