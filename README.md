@@ -302,7 +302,7 @@ about memory, or about how soon anything happens.
   token of the wrong size, a playout system or listed studio that isn't in TOKENS, a studio
   that's listed twice, and an option that's given twice.
 
-src/main.tests runs the whole server on a simulated network, src/model.tests compares it with a
+src/scenes/ runs the whole server on a simulated network, src/model.tests compares it with a
 plain model on generated sessions, and test/ runs the built program under load.
 
 Three things are checked at run time, and would panic: that the server has a record of each client

@@ -256,7 +256,7 @@ fn Pair.send(edit self, sender: Name, verb: Verb, turn: Int, to: Name) {
     @model.perform(sender, verb, turn, to)
     @model.unread.get_or_insert(sender, "").add("OK\n")
   } else {
-    // The model doesn't choose among the reasons. main.tests has an example of each.
+    // The model doesn't choose among the reasons. scenes/ has an example of each.
     reply = @station.take_outbox(session).text
     expect reply.starts_with("ERR ") and reply != "ERR bad_command\n" and reply.count("\n") == 1
   }
