@@ -1,4 +1,4 @@
-// Signed-in clients that send bad lines, or stop reading.
+// Signed-in clients that send odd or bad lines, or stop reading.
 import server/scenarios { checkpoint, close, wait, write_bytes }
 import ./clients { Script, expect_goodbye, receive, send, send_text, sign_in, with_sources }
 
@@ -30,6 +30,15 @@ test "a bad line is refused, and the connection stays open" with scenarios {
 
     expect write_bytes("north", [0xff, '\n'], 1s).bytes() == "ERR bad_command\n"
     script.run("north", "TAKE #0")
+  })
+}
+
+test "blanks around words and zeros before a number are ignored, but a sign isn't" with scenarios {
+  with_sources(script => {
+    expect script.shorten(send("north", " STATUS\t")) == ["LIVE #0 automation start", "OK"]
+    script.refused("north", "TAKE +{script.first_turn}", "bad_command")
+    expect script.shorten(send("north", "TAKE  00{script.first_turn}"))
+      == ["LIVE #1 north takeover", "OK"]
   })
 }
 

@@ -21,7 +21,7 @@ pub fn sign_in(name: Str, on: Str? = none) -> List<Text> {
 pub fn expect_signed_in(connection: Str) { expect send(connection, "DANCE") == ["ERR bad_command"] }
 
 // Sends text, and expects the server to say goodbye and close the connection.
-pub fn expect_goodbye(connection: Str, text: Str, reason: Str) {
+pub fn expect_goodbye(connection: Str, text: [u8], reason: Str) {
   reply = write_bytes(connection, text, 1s)
   expect reply.bytes().utf8_lossy() == "BYE {reason}\n"
   expect reply.is_closed()

@@ -1,7 +1,7 @@
 // Handovers: offer, accept and release, and each way that one is canceled.
 import tasks
 import server/scenarios { checkpoint, close, wait }
-import ./clients { Script, receive, sign_in, with_sources }
+import ./clients { Script, expect_goodbye, receive, sign_in, with_sources }
 
 // Keeps north's turn #1 alive for about that long, and returns the notices that north hears.
 fn Script.stay_live(self, seconds: Int) -> List<Text> {
@@ -53,6 +53,21 @@ test "each step of a handover has to come in order, from the right source" with 
     script.refused("south", "ACCEPT #2", "already_accepted")
     script.refused("south", "RELEASE #2", "not_yours")
     script.run("north", "RELEASE #2")
+  })
+}
+
+test "a command that's wrong in several ways always gets the same reason" with scenarios {
+  with_sources(script => {
+    script.causes("north", "TAKE #0", ["automation", "south"], ["LIVE #1 north takeover"])
+    script.causes("north", "OFFER #1 south", ["automation", "south"], ["OFFERED #2 south"])
+    script.refused("north", "OFFER #1 boat", "not_connected")
+    script.refused("north", "OFFER #1 north", "already_live")
+    script.refused("north", "OFFER #1 automation", "not_a_studio")
+    script.refused("south", "OFFER #0 boat", "not_connected")
+    script.refused("south", "OFFER #0 north", "stale")
+    script.refused("south", "RELEASE #2", "not_yours")
+    script.refused("automation", "TAKE #1", "not_a_studio")
+    script.refused("automation", "TAKE #0", "stale")
   })
 }
 
@@ -213,6 +228,32 @@ test "the air isn't handed to a studio whose connection has ended" with scenario
     expect script.receive("automation") == ["CANCELED #1 disconnected"]
     script.refused("automation", "RELEASE #1", "stale")
     script.refused("automation", "OFFER #0 south", "not_connected")
+  })
+}
+
+test "a line that's too long ends a studio's connection, and the handover to it" with scenarios {
+  with_sources(script => {
+    script.run("north", "TAKE #0")
+    script.run("north", "OFFER #1 south")
+    script.run("south", "ACCEPT #2")
+    expect_goodbye("south", "x".repeat(1025) + "\n", "too_long")
+    expect script.receive("north") == ["ACCEPTED #2 south", "CANCELED #2 disconnected"]
+    script.refused("north", "RELEASE #2", "stale")
+    expect script.shorten(sign_in("south", on: "new")) == ["LIVE #1 north takeover", "OK south"]
+  })
+}
+
+test "the live studio's offer still stands when it reconnects" with scenarios {
+  with_sources(script => {
+    script.run("north", "TAKE #0")
+    script.run("north", "OFFER #1 south")
+    script.run("south", "ACCEPT #2")
+    close("north")
+    wait(300ms)
+    expect script.shorten(sign_in("north"))
+      == ["LIVE #1 north takeover", "OFFERED #2 south", "ACCEPTED #2 south", "OK north"]
+    expect script.receive("south") == []
+    script.causes("north", "RELEASE #2", ["south"], ["LIVE #2 south handover"])
   })
 }
 

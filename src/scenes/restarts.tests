@@ -58,7 +58,7 @@ test "during the wait, any first line gets the same goodbye" with scenarios {
       expect_goodbye("{line.size} bytes", "{line}\r\n", "starting")
     }
 
-    expect write_bytes("binary", [0xff, '\n'], 1s).bytes() == "BYE starting\n"
+    expect_goodbye("binary", [0xff, '\n'], "starting")
 
     // What counts is when the line arrives, and not when the connection was made.
     expect send_text("early", "HELLO ") == []
@@ -112,6 +112,19 @@ test "a shutdown says goodbye, and doesn't wait for clients" with scenarios {
     send_sigterm()
     expect since.exit_codes() == [0]
     expect checkpoint().at - since.at < 1000
+    expect_goodbye("north", "", "shutdown")
+  })
+}
+
+test "a first line that's too long, and never ends, doesn't hold up a shutdown for long"
+    with scenarios {
+  with_no_server(() => {
+    server = launch()
+    wait_until_listening(server)
+    _ = sign_in("north")
+    expect send_text("stranger", "x".repeat(2000)) == ["BYE too_long"]
+    server.signal(:term)
+    expect server.wait_for_exit(3s) == 0
     expect_goodbye("north", "", "shutdown")
   })
 }

@@ -5,7 +5,7 @@ import ../main {
   complaint_of, launch, launch_second, names, token, tokens_for, wait_until_listening,
   with_no_server, with_server,
 }
-import ./clients { send, send_text, sign_in, with_sources }
+import ./clients { expect_goodbye, send, send_text, sign_in, turn_in, with_sources }
 
 // The usual tokens, but for one source's.
 fn tokens_with(owner: Str, secret: Str) -> Text { tokens_for(names).replace(token(owner), secret) }
@@ -95,6 +95,27 @@ test "however TOKENS is written, the server runs just when each token is safe an
     for index, entry in entries {
       expect send("client {index}", "HELLO {entry.1}").last() == "OK {entry.0}"
     }
+  })
+}
+
+test "a source with two tokens still has one connection" with scenarios {
+  var entries = names.map(name => (copy name, token(name)))
+  entries.push(("north", "another-token-for-north"))
+  tokens = tokens_setting(entries, each(TokensForm.all))
+  with_no_server(() => {
+    wait_until_listening(launch(tokens: tokens))
+    first = sign_in("north")
+    expect first == ["LIVE {turn_in(first[0])} automation start", "OK north"]
+    expect send("later", "HELLO another-token-for-north") == first
+    expect_goodbye("north", "", "replaced")
+  })
+}
+
+test "a wrong separator in TOKENS isn't noticed until a sign-in fails" with scenarios {
+  tokens = tokens_for(["automation", "north"]) + each(" ", ";") + tokens_for(["south"])
+  with_no_server(() => {
+    wait_until_listening(launch(tokens: tokens))
+    for name in ["north", "south"] { expect_goodbye(name, "HELLO {token(name)}\n", "bad_token") }
   })
 }
 

@@ -1,6 +1,6 @@
 // First lines and tokens: who is signed in, and what everyone else is told.
 import tasks
-import server/scenarios { checkpoint, close, wait }
+import server/scenarios { checkpoint, close, wait, write_bytes }
 import ../main { PublicNet, token, with_server }
 import ./clients {
   expect_goodbye, expect_signed_in, receive, send, send_text, sign_in, with_sources,
@@ -19,6 +19,17 @@ test "a client without a token is told nothing, and can do nothing" with scenari
     expect_goodbye("b", "HELLO \n", "bad_token")
     expect_goodbye("c", "STATUS\n", "hello_first")
     expect_goodbye("d", "x".repeat(2000), "too_long")
+  })
+}
+
+test "a first line that isn't a HELLO gets a goodbye, unless it looks like HTTP" with scenarios {
+  with_server(() => {
+    http = write_bytes("http", "GET / HTTP/1.1{each("\n", "\r\n")}", 1s)
+    expect http.bytes() == "" and http.is_closed()
+    expect_goodbye("empty", "\n", "hello_first")
+    expect_goodbye("binary", [0xff, '\n'], "hello_first")
+    expect_goodbye("lowercase", "hello {token("north")}\n", "hello_first")
+    expect_goodbye("two spaces", "HELLO  {token("north")}\n", "bad_token")
   })
 }
 

@@ -1,7 +1,8 @@
 // A studio's turn: taking over, heartbeats, signing off and the fallback.
 import tasks
-import server/scenarios { close, move_clock, wait }
-import ./clients { sign_in, with_sources }
+import server/scenarios { checkpoint, close, move_clock, wait }
+import ../main { with_server }
+import ./clients { Script, send_text, sign_in, turn_in, with_sources }
 
 test "a studio takes over from automation and signs off, and everyone is told" with scenarios {
   with_sources(script => {
@@ -92,6 +93,20 @@ test "a live studio that reconnects in time stays on air" with scenarios {
     script.run("north", "HEARTBEAT #1")
     wait(4s)
     expect script.receive("south") == ["LIVE #1 north takeover"]
+  })
+}
+
+test "a held-up TAKE still works, and the air then falls to automation that never connected"
+    with scenarios {
+  with_server(() => {
+    script = Script { first_turn: turn_in(sign_in("north")[0]) }
+    _ = sign_in("van")
+    expect send_text("van", "TAKE {script.first_turn}") == []
+    wait(10s)
+    taken_at = checkpoint().at
+    script.causes("van", "", ["north"], ["LIVE #1 van takeover"])
+    close("van")
+    script.expect_timeout(taken_at, ["north"], ["LIVE #2 automation silence"], 5s)
   })
 }
 
