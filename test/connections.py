@@ -1,28 +1,18 @@
 #!/usr/bin/env python3
 """Tries the built server on real sockets with rushes of new connections."""
-import os
 import random
 import resource
 import signal
-import socket
-import subprocess
 import threading
 import time
 from concurrent.futures import ThreadPoolExecutor
 from contextlib import contextmanager
 
-ADDRESS = ("127.0.0.1", int(os.environ["PORT"]))
+from harness import Client, connect, hello, running_server
+
 STUDIOS = [f"studio-{index}" for index in range(100)]
 MAX_FILES = 1024
 STRANGER_COUNT = 1044
-
-
-def hello(name):
-    return f"HELLO the-secret-token-of-{name}\n".encode()
-
-
-def connect():
-    return socket.create_connection(ADDRESS, timeout=30)
 
 
 def read_until(connection, ending):
@@ -71,7 +61,7 @@ def keep_strangers_connected(first, more, is_over):
 
 
 @contextmanager
-def flood(first, more):
+def flood_of_strangers(first, more):
     is_over = threading.Event()
     with ThreadPoolExecutor() as pool:
         job = pool.submit(keep_strangers_connected, first, more, is_over)
@@ -83,18 +73,6 @@ def flood(first, more):
         job.result()
 
 
-def sign_north_in():
-    """Returns the connection and the status."""
-    north = connect()
-    north.sendall(hello("north"))
-    return north, read_until(north, b"OK north\n").decode().removesuffix("OK north\n")
-
-
-def run(connection, command):
-    connection.sendall(f"{command}\n".encode())
-    read_until(connection, b"OK\n")
-
-
 def expect_goodbye(line, reason):
     with connect() as client:
         client.sendall(line)
@@ -102,46 +80,28 @@ def expect_goodbye(line, reason):
 
 
 def refused_strangers_lock_nobody_out(first, more):
-    north, status = sign_north_in()
-    turn = int(status.split()[1]) + 1
-    run(north, f"TAKE {turn - 1}")
-    with flood(first, more):
+    north = Client("north")
+    turn = north.turn + 1
+    north.run(f"TAKE {turn - 1}", f"LIVE {turn} north takeover")
+    with flood_of_strangers(first, more):
         for _ in range(5):
             north.close()
             started = time.monotonic()
-            north, status = sign_north_in()
+            north = Client("north")
             assert time.monotonic() - started < 2
-            assert status == f"LIVE {turn} north takeover\n", status
-            run(north, f"HEARTBEAT {turn}")
+            assert north.live_notice == f"LIVE {turn} north takeover", north.live_notice
+            north.run(f"HEARTBEAT {turn}")
             expect_goodbye(b"wrong\n", "hello_first")
             expect_goodbye(b"x" * 5000 + b"\n", "too_long")
             time.sleep(0.1)
-    run(north, f"SIGNOFF {turn}")
+    north.run(f"SIGNOFF {turn}", f"LIVE {turn + 1} automation signoff")
     north.close()
-
-
-@contextmanager
-def running_server():
-    names = ["automation", "north", *STUDIOS]
-    with open("server.log", "a") as log:
-        server = subprocess.Popen(
-            [os.environ["PROGRAM"], "--listen", "%s:%d" % ADDRESS],
-            env={**os.environ, "TOKENS": ",".join(f"{n}:the-secret-token-of-{n}" for n in names)},
-            stdout=subprocess.PIPE, stderr=log,
-            preexec_fn=lambda: resource.setrlimit(resource.RLIMIT_NOFILE, (MAX_FILES, MAX_FILES)))
-    try:
-        assert server.stdout.readline().startswith(b"listening on ")
-        yield server
-        server.terminate()
-        assert server.wait(10) == 0
-    finally:
-        server.kill()
 
 
 def main():
     _, most_files = resource.getrlimit(resource.RLIMIT_NOFILE)
     resource.setrlimit(resource.RLIMIT_NOFILE, (2 * STRANGER_COUNT, most_files))
-    with running_server() as server:
+    with running_server(["automation", "north", *STUDIOS], max_files=MAX_FILES) as server:
         for _ in range(5):
             the_last_connection_of_a_rush_stays(server)
         expect_goodbye(b"x" * 20_000_000 + b"\n", "too_long")  # The system can't buffer this.

@@ -1,64 +1,23 @@
 #!/usr/bin/env python3
-"""Tries the built server on real sockets: many clients, a flood, and clients that misbehave."""
+"""Tries the built server on real sockets: many clients, many switches, and clients that misbehave."""
 import os
-import resource
 import select
 import socket
-import subprocess
 import threading
 import time
 from concurrent.futures import ThreadPoolExecutor
-from contextlib import contextmanager, suppress
+from contextlib import suppress
 
-PORT = int(os.environ["PORT"])
+from harness import Client, ServerFull, connect, expect_timeout_since, running_server
+
 HEARTBEAT_SECONDS = 2
 FEW_FILES = 200  # With this limit, a few hundred connections fill the server.
 LISTENERS = [f"{index:064}" for index in range(200)]  # These are the longest names allowed.
+NAMES = ["automation", "north", "south", *LISTENERS]
+OPTIONS = ["--heartbeat-timeout", f"{HEARTBEAT_SECONDS}s"]
 
 
-def token(name):
-    return f"the-secret-token-of-{name}"
-
-
-class ServerFull(Exception):
-    pass
-
-
-class Client:
-    def __init__(self, name, has_small_buffers=False):
-        self.socket = socket.socket()
-        if has_small_buffers:  # Then the system holds much less of what it doesn't read.
-            self.socket.setsockopt(socket.SOL_SOCKET, socket.SO_RCVBUF, 2048)
-            self.socket.setsockopt(socket.IPPROTO_TCP, socket.TCP_MAXSEG, 536)
-        self.socket.settimeout(30)
-        self.socket.connect(("127.0.0.1", PORT))
-        self.lines = self.socket.makefile("r")
-        self.send(f"HELLO {token(name)}")
-        status = self.read()
-        if status == "BYE full":
-            raise ServerFull()
-        self.turn = int(status.split()[1])
-        assert self.read() == f"OK {name}"
-
-    def send(self, line):
-        self.socket.sendall(f"{line}\n".encode())
-
-    def read(self):
-        return self.lines.readline().rstrip("\n")
-
-    def run(self, command, *notices):
-        """Sends a command that has to succeed, after just these notices."""
-        self.send(command)
-        for expected in [*notices, "OK"]:
-            line = self.read()
-            assert line == expected, (command, expected, line)
-
-    def close(self):
-        self.lines.close()
-        self.socket.close()
-
-
-def flood(studio, switch_count, others):
+def switch_often(studio, switch_count, others):
     """The studio goes on and off air without waiting for replies, and all must hear each switch."""
     commands, notices = [], []
     for turn in range(studio.turn, studio.turn + switch_count, 2):
@@ -69,15 +28,15 @@ def flood(studio, switch_count, others):
     with ThreadPoolExecutor() as pool:
         sent = pool.submit(studio.send, "\n".join(commands))
         for notice in notices:
-            assert [studio.read(), studio.read()] == [notice, "OK"]
+            studio.expect(notice, "OK")
             for client in others:
-                assert client.read() == notice
+                client.expect(notice)
         sent.result()
 
 
 def many_clients_hear_every_switch(north):
     listeners = [Client(name) for name in LISTENERS]
-    flood(north, 1000, listeners)
+    switch_often(north, 1000, listeners)
     for listener in listeners:
         listener.close()
 
@@ -85,23 +44,22 @@ def many_clients_hear_every_switch(north):
 def the_longest_line_is_read_and_a_longer_one_is_not():
     south = Client("south")
     south.send("x" * 1024)
-    assert south.read() == "ERR bad_command"
+    south.expect("ERR bad_command")
     south.send("x" * 1025)
-    assert south.read() == "BYE too_long"
+    south.expect("BYE too_long")
     south.close()
 
 
 def a_client_that_stops_reading_holds_nobody_up(north):
     stalled = Client("south")
-    flood(north, 200_000, [])  # This is more than the system's socket buffers hold.
+    switch_often(north, 200_000, [])  # This is more than the system's socket buffers hold.
 
     automation = Client("automation")
     started = time.monotonic()
     north.send(f"TAKE {north.turn}")
-    assert automation.read() == f"LIVE {north.turn + 1} north takeover"
-    assert automation.read() == f"LIVE {north.turn + 2} automation silence"
-    elapsed = time.monotonic() - started
-    assert HEARTBEAT_SECONDS <= elapsed < HEARTBEAT_SECONDS + 2, elapsed
+    automation.expect(f"LIVE {north.turn + 1} north takeover")
+    automation.expect(f"LIVE {north.turn + 2} automation silence")
+    expect_timeout_since(started, HEARTBEAT_SECONDS)
 
     # It hears an unbroken run of switches, and then why the rest are missing.
     *notices, goodbye = stalled.lines.read().splitlines()
@@ -121,12 +79,12 @@ def take_every_kind_of_step(north, south, ends_in_silence):
 
     north.run(f"OFFER {turn} south", f"OFFERED {turn + 2} south")
     south.close()
-    assert north.read() == f"CANCELED {turn + 2} disconnected"
+    north.expect(f"CANCELED {turn + 2} disconnected")
 
     replaced = Client("south")
     north.run(f"OFFER {turn} south", f"OFFERED {turn + 3} south")
     south = Client("south")
-    assert north.read() == f"CANCELED {turn + 3} disconnected"
+    north.expect(f"CANCELED {turn + 3} disconnected")
     replaced.close()
 
     turn += 4
@@ -136,11 +94,11 @@ def take_every_kind_of_step(north, south, ends_in_silence):
 
     north.turn = turn + 1
     if ends_in_silence:
-        assert north.read() == f"LIVE {north.turn} automation silence"
+        north.expect(f"LIVE {north.turn} automation silence")
     else:
         signoff = f"LIVE {north.turn} automation signoff"
         south.run(f"SIGNOFF {turn}", f"LIVE {turn} south handover", signoff)
-        assert north.read() == signoff
+        north.expect(signoff)
     return south
 
 
@@ -199,17 +157,14 @@ def a_client_that_never_stops_sending_holds_nobody_up():
     with ThreadPoolExecutor() as pool:
         jobs = [pool.submit(babble), pool.submit(discard_replies)]
         try:
-            north.send(f"TAKE {north.turn}")
-            assert [north.read(), north.read()] == [f"LIVE {north.turn + 1} north takeover", "OK"]
+            north.run(f"TAKE {north.turn}", f"LIVE {north.turn + 1} north takeover")
             for _ in range(3 * HEARTBEAT_SECONDS):  # These outlast the timeout.
                 time.sleep(0.5)
                 last_heartbeat = time.monotonic()
-                north.send(f"HEARTBEAT {north.turn + 1}")
-                assert north.read() == "OK"
+                north.run(f"HEARTBEAT {north.turn + 1}")
 
-            assert north.read() == f"LIVE {north.turn + 2} automation silence"
-            elapsed = time.monotonic() - last_heartbeat
-            assert HEARTBEAT_SECONDS <= elapsed < HEARTBEAT_SECONDS + 2, elapsed
+            north.expect(f"LIVE {north.turn + 2} automation silence")
+            expect_timeout_since(last_heartbeat, HEARTBEAT_SECONDS)
         finally:
             is_over.set()
         for job in jobs:
@@ -220,10 +175,10 @@ def strangers_who_fill_the_server_lock_nobody_out():
     automation = Client("automation")
     strangers = []
     for _ in range(2 * FEW_FILES):
-        strangers.append(socket.create_connection(("127.0.0.1", PORT), timeout=30))
+        strangers.append(connect())
         strangers[-1].sendall(b"HEL")
 
-    flood(Client("north"), 2, [automation])
+    switch_often(Client("north"), 2, [automation])
     turned_away, _, _ = select.select(strangers, [], [], 30)
     goodbyes = set()
     for stranger in turned_away:
@@ -232,30 +187,8 @@ def strangers_who_fill_the_server_lock_nobody_out():
     assert goodbyes == {b"BYE full\n"}, goodbyes
 
 
-@contextmanager
-def running_server(max_files=None, settings=None):
-    def limit_files():
-        if max_files:
-            resource.setrlimit(resource.RLIMIT_NOFILE, (max_files, max_files))
-
-    tokens = ",".join(f"{name}:{token(name)}" for name in ["automation", "north", "south", *LISTENERS])
-    with open("server.log", "a") as log:
-        server = subprocess.Popen(
-            [os.environ["PROGRAM"], "--listen", f"127.0.0.1:{PORT}",
-             "--heartbeat-timeout", f"{HEARTBEAT_SECONDS}s"],
-            env={**os.environ, **(settings or {}), "TOKENS": tokens}, stdout=subprocess.PIPE,
-            stderr=log, preexec_fn=limit_files)
-    try:
-        assert server.stdout.readline().startswith(b"listening on ")
-        yield
-        server.terminate()
-        assert server.wait(10) == 0
-    finally:
-        server.kill()
-
-
 def main():
-    with running_server():
+    with running_server(NAMES, *OPTIONS):
         north = Client("north")
         many_clients_hear_every_switch(north)
         the_longest_line_is_read_and_a_longer_one_is_not()
@@ -263,14 +196,14 @@ def main():
         a_client_that_never_stops_sending_holds_nobody_up()
 
     for crowd_size in [1, 40, len(LISTENERS)]:
-        with running_server():
+        with running_server(NAMES, *OPTIONS):
             a_crowd_that_stops_reading_changes_nothing_for_the_others(crowd_of(crowd_size))
 
-    with running_server(settings={"STET_MEMORY": "32M"}):
+    with running_server(NAMES, *OPTIONS, variables={"STET_MEMORY": "32M"}):
         crowd = crowd_that_nearly_fills_the_server()
         a_crowd_that_stops_reading_changes_nothing_for_the_others(crowd)
 
-    with running_server(max_files=FEW_FILES):
+    with running_server(NAMES, *OPTIONS, max_files=FEW_FILES):
         strangers_who_fill_the_server_lock_nobody_out()
 
 
