@@ -1,8 +1,9 @@
 #!/usr/bin/env python3
-"""Tries the built server on real sockets with rushes of new connections."""
+"""Tries the built server on real sockets with connections that come in a rush or end oddly."""
 import random
 import resource
 import signal
+import socket
 import threading
 import time
 from concurrent.futures import ThreadPoolExecutor
@@ -11,6 +12,7 @@ from contextlib import contextmanager
 from harness import Client, connect, hello, running_server
 
 STUDIOS = [f"studio-{index}" for index in range(100)]
+NAMES = ["automation", "north", "south", "van", *STUDIOS]
 MAX_FILES = 1024
 STRANGER_COUNT = 1044
 
@@ -98,16 +100,48 @@ def refused_strangers_lock_nobody_out(first, more):
     north.close()
 
 
+def only_a_whole_line_counts_before_a_half_close():
+    north, south, van = Client("north"), Client("south"), Client("van")
+    south.socket.sendall(f"TAKE {south.turn}".encode())
+    south.socket.shutdown(socket.SHUT_WR)
+    assert south.lines.read() == ""
+
+    van.send(f"TAKE {van.turn}")
+    van.socket.shutdown(socket.SHUT_WR)
+    notice = f"LIVE {van.turn + 1} van takeover"
+    assert van.lines.read() == f"{notice}\nOK\n"
+    north.expect(notice)
+
+
+def a_long_line_that_never_ends_barely_delays_a_shutdown(server):
+    north = Client("north")
+    with connect() as stranger:
+        started = time.monotonic()
+        stranger.sendall(b"x" * 2000)
+        assert stranger.makefile().readline() == "BYE too_long\n"
+        assert time.monotonic() - started < 1
+
+        server.terminate()
+        assert server.wait(3) == 0
+        north.expect("BYE shutdown")
+
+
 def main():
     _, most_files = resource.getrlimit(resource.RLIMIT_NOFILE)
     resource.setrlimit(resource.RLIMIT_NOFILE, (2 * STRANGER_COUNT, most_files))
-    with running_server(["automation", "north", *STUDIOS], max_files=MAX_FILES) as server:
+    with running_server(NAMES, max_files=MAX_FILES) as server:
         for _ in range(5):
             the_last_connection_of_a_rush_stays(server)
         expect_goodbye(b"x" * 20_000_000 + b"\n", "too_long")  # The system can't buffer this.
         for first in [b"wrong\n", hello("nobody"), b"x" * 2000 + b"\n", b"GET / HTTP/1.1\r\n"]:
             refused_strangers_lock_nobody_out(first, b"more\n")
         refused_strangers_lock_nobody_out(b"x" * 2000, b"the line never ends")
+
+    with running_server(NAMES):
+        only_a_whole_line_counts_before_a_half_close()
+
+    with running_server(NAMES) as server:
+        a_long_line_that_never_ends_barely_delays_a_shutdown(server)
 
 
 main()
