@@ -315,5 +315,5 @@ its port after the wait.
 - **protocol.stet** parses and words the lines.
 - **talk.stet** handles one connection, and **arrivals.stet** numbers the connections.
 - **timer.stet** applies the deadlines.
-- **main.stet** reads the settings and starts the listener, and **startup.stet** is the wait at the
-  start.
+- **settings.stet** reads the settings, **main.stet** starts the listener, and **startup.stet** is the
+  wait at the start.

@@ -2,9 +2,9 @@
 import ./air { Command, Notice, Turn }
 
 pub const max_line_size = 1024
-const max_name_size = 64
-const min_token_size = 16  // A shorter one could be guessed.
-const max_token_size = max_line_size - "HELLO ".size
+pub const max_name_size = 64
+pub const min_token_size = 16  // A shorter one could be guessed.
+pub const max_token_size = max_line_size - "HELLO ".size
 
 pub type Request = status | command(Command)
 

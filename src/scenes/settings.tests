@@ -98,6 +98,18 @@ test "however TOKENS is written, the server runs just when each token is safe an
   })
 }
 
+test "the server says which name it wants, and what a name may be" with scenarios {
+  (sources, playout, complaint) = each(
+    ("north", "automation", "TOKENS has no `automation`"),
+    ("automation north", "north", "--playout has to begin with `automation`"),
+    ("automation no.1", "automation", "a name in TOKENS has to be 1 to 64 letters, digits, - or _"),
+  )
+  tokens = tokens_for(sources.words().map(name => copy name))
+  with_no_server(() => {
+    expect complaint_of(launch_second(["--playout", playout], tokens)) == "error: {complaint}\n"
+  })
+}
+
 test "a source with two tokens still has one connection" with scenarios {
   var entries = names.map(name => (copy name, token(name)))
   entries.push(("north", "another-token-for-north"))
