@@ -313,7 +313,8 @@ its port after the wait.
 - **air.stet** decides who is on air, and **playout.stet** tracks which playout systems are up.
 - **station.stet** holds the air and each client's outbox.
 - **protocol.stet** parses and words the lines.
-- **talk.stet** handles one connection, and **arrivals.stet** numbers the connections.
+- **talk.stet** handles one connection, **ending.stet** ends it, and **arrivals.stet** numbers the
+  connections.
 - **timer.stet** applies the deadlines.
 - **settings.stet** reads the settings, **main.stet** starts the listener, and **startup.stet** is the
   wait at the start.

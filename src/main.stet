@@ -9,6 +9,7 @@ import tasks
 import server/listener
 import ./air { Air }
 import ./arrivals { Arrivals }
+import ./ending
 import ./settings
 import ./startup { Startup }
 import ./station { Shared }
@@ -55,14 +56,14 @@ fn main() {
   with Shared = station.new(first_air),
       Startup = startup.Progress(),
       Arrivals = arrivals.Counter(),
-      talk.LongLines = Semaphore(talk.max_long_lines) {
+      ending.LongLines = Semaphore(ending.max_long_lines) {
     has_listened = listener.serve(
       given.listen.host,
       given.listen.port,
       talk.options,
       port => Startup.set_port(port),
       connection => talk.handle_connection(edit connection, given.tokens),
-      talk.send_goodbye,
+      ending.send_goodbye,
       background: () => {
         startup.wait(given.timeouts.longest_heartbeat(), given.listen)
         timer.run()

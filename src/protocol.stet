@@ -8,6 +8,20 @@ pub const max_token_size = max_line_size - "HELLO ".size
 
 pub type Request = status | command(Command)
 
+// The last line that a client is sent. ending.stet says which one it gets.
+pub table Goodbye | line: Str {
+  starting        | "BYE starting\n"
+  hello_first     | "BYE hello_first\n"
+  bad_token       | "BYE bad_token\n"
+  try_later       | "BYE try_later\n"
+  replaced        | "BYE replaced\n"
+  too_long        | "BYE too_long\n"
+  too_slow        | "BYE too_slow\n"
+  idle            | "BYE idle\n"
+  full            | "BYE full\n"
+  shutdown        | "BYE shutdown\n"
+}
+
 // A name is sent as one word of a line.
 pub fn is_name(text: Str) -> Bool {
   1 <= text.size <= max_name_size

@@ -6,7 +6,7 @@ import tasks
 import ./air { Air, Command, Notice, Refusal, Turn }
 import ./arrivals { Arrival }
 import ./playout
-import ./protocol { Request }
+import ./protocol { Goodbye, Request }
 
 pub const max_outbox_size = 64 << 10  // A client that falls further behind is signed out.
 const output_added = tasks.Notify.new()
@@ -471,10 +471,8 @@ pub fn Station.take_outbox(edit self, session: Session) -> Outbox {
   }
 
   if not @is_current(session) {
-    return Outbox {
-      text: if @was_dropped(session) { "BYE too_slow\n" } else { "BYE replaced\n" },
-      is_last: true,
-    }
+    goodbye: Goodbye = if @was_dropped(session) { :too_slow } else { :replaced }
+    return Outbox { text: goodbye.line, is_last: true }
   }
 
   Outbox { text: replace(edit @clients.at_to_edit(session.name).outbox, ""), is_last: false }

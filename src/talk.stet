@@ -1,12 +1,10 @@
 // Handles one connection: it signs the client in, passes on its commands, and sends its outbox.
-import net
-import semaphore { Semaphore }
 import shared_state
-import tasks
 import server/auth_throttle
 import server/config
 import server/listener
 import ./arrivals { Arrivals }
+import ./ending { refuse }
 import ./protocol { max_line_size }
 import ./startup { Startup }
 import ./station { Outbox, Session, Shared }
@@ -21,14 +19,6 @@ pub const options: listener.Options = listener.Options {
   // The listener's queue would reorder a rush of connections before `Arrivals` has numbered them.
   queues_new_callers: false,
 }
-
-// A permit to wait for the rest of a first line that's too long. There are few, because a client
-// keeps its place during that wait.
-pub shared port LongLines = Semaphore
-pub const max_long_lines = 8
-const long_line_timeout = 2s
-
-const max_unread_size = 64 << 10
 
 // Signs the session out however its connection ends, even in a panic.
 unique type SignedIn { session: Session } cleanup sign_out(session)
@@ -92,51 +82,21 @@ pub fn handle_connection(edit connection: listener.Connection, tokens: config.To
   arrival = Arrivals.next()
   connection.mark_idle()
   line = connection.read_line(max_line_size) catch :too_long {
-    return refuse_long_line(edit connection)
+    return refuse(edit connection, :long_first_line)
   }
 
-  if not Startup.is_over() { return refuse(edit connection, "BYE starting\n") }
-  token = protocol.parse_hello(line) else return refuse(edit connection, "BYE hello_first\n")
+  token = protocol.parse_hello(line) else return refuse(edit connection, :not_hello)
+  if not Startup.is_over() { return refuse(edit connection, :early_hello) }
   match auth_throttle.verify_token_text(connection.socket, token, tokens) {
     :valid(name) => {
       session = station.change((state, tx) => state.sign_in(edit tx, name, arrival))
-        else return refuse(edit connection, "BYE replaced\n")
+        else return refuse(edit connection, :held_up_hello)
       signed_in = SignedIn { session }
       serve_session(edit connection, signed_in.session)
     }
-    :invalid => refuse(edit connection, "BYE bad_token\n")
-    :try_later => refuse(edit connection, "BYE try_later\n")
+    :invalid => refuse(edit connection, :wrong_token)
+    :try_later => refuse(edit connection, :too_many_guesses)
   }
-}
-
-fn refuse(edit connection: listener.Connection, goodbye: Str) {
-  say_last(edit connection, goodbye)
-  close_now(connection.socket)
-}
-
-// A client that's cut off while it's still writing its line might never read the goodbye.
-fn refuse_long_line(edit connection: listener.Connection) {
-  say_last(edit connection, if Startup.is_over() { "BYE too_long\n" } else { "BYE starting\n" })
-  semaphore.with_permit(LongLines, 0s, () => {
-    tasks.limit_waits(long_line_timeout, () => connection.skip_line())
-  }) catch _ {}  // Whether or not the line has ended, there's nothing more to wait for.
-
-  close_now(connection.socket)
-}
-
-// A client that can't be sent its goodbye is closed just the same.
-fn say_last(edit connection: listener.Connection, goodbye: Str) {
-  connection.send(goodbye) catch _ { return }
-  connection.flush() catch _ { return }
-  Net.shutdown(connection.socket)
-}
-
-// This first discards what has arrived, since a close with unread input resets the connection.
-fn close_now(socket: net.Conn) {
-  var unread = List<u8>()
-  unread.reserve(max_unread_size)
-  _ = Net.read_some(socket, edit unread, max_unread_size)
-  Net.close(socket)
 }
 
 fn serve_session(edit connection: listener.Connection, session: Session) {
@@ -217,23 +177,4 @@ fn take_outbox(session: Session) -> Outbox {
     and result == outbox
 
   shared_state.change(Shared, (state, _) => state.take_outbox(session))
-}
-
-// The listener calls this whenever a connection ends, unless handle_connection returned normally.
-pub fn send_goodbye(socket: net.Conn, reason: listener.EndReason) {
-  // As in handle_connection, a client that's turned away doesn't keep its place.
-  claim if reason is :full | :idle | :closed { Net.close called }
-
-  line: Str? = match reason {
-    // The listener keeps a first line from handle_connection if it looks like HTTP.
-    :closed if not Startup.is_over() => "BYE starting\n"
-    :full => "BYE full\n"
-    :idle => "BYE idle\n"
-    :too_long => "BYE too_long\n"
-    :draining => "BYE shutdown\n"
-    :stopped(_) | :closed | :aborted => none
-  }
-
-  if line is some(goodbye) { _ = Net.write(socket, goodbye) }
-  if reason is :full | :idle | :closed { close_now(socket) }
 }
