@@ -517,58 +517,78 @@ pub fn Air.obey(edit self, sender: Str, command: Command, now: MonotonicTime) ->
   }
 
   match command {
-    :heartbeat(turn) => {
-      if turn != @live.turn { fail Refusal.stale }
-      if sender != @live.source and not @playout.names.has(sender) { fail Refusal.not_yours }
-      if @live.is_dead_air { return @recover(sender, now) }
-      if sender == @live.source { @live.heard_at = now }
-      @record_playout(sender, now)
-    }
-    :take_over(turn) => {
-      if turn != @live.turn { fail Refusal.stale }
-      if not @is_studio(sender) { fail Refusal.not_a_studio }
-      if @is_studio(@live.source) { fail Refusal.studio_live }
-      @cut_to(sender, :takeover, now)
-    }
-    :sign_off(turn) => {
-      @check_is_live(sender, turn)
-      standby = @playout.best_standby(sender)
-      if standby is none and not @is_studio(sender) {
-        fail if @playout.names.is_empty() { Refusal.not_a_studio } else { Refusal.no_standby }
-      }
-
-      @fall_back(standby, :signoff, now)
-    }
-    :offer(turn, to) => {
-      @check_is_live(sender, turn)
-      if not @is_studio(to) { fail Refusal.not_a_studio }
-      if to == sender { fail Refusal.already_live }
-      if @handover is not none { fail Refusal.busy }
-      @last_turn += 1
-      @handover = Handover { turn: @last_turn, to, is_accepted: false, since: now }
-      @report(:offered(@last_turn, to))
-    }
-    :accept(turn) => {
-      handover = @handover_for(turn)
-      if sender != handover.to { fail Refusal.not_yours }
-      if handover.is_accepted { fail Refusal.already_accepted }
-      @handover = Handover { ..handover, is_accepted: true, since: now }
-      @report(:accepted(turn, sender))
-    }
-    :release(turn) => {
-      handover = @handover_for(turn)
-      if sender != @live.source { fail Refusal.not_yours }
-      if not handover.is_accepted { fail Refusal.not_accepted }
-      @handover = none
-      @live = Live { turn, source: handover.to, cause: :handover, heard_at: now }
-      @report(:live(turn, handover.to, :handover))
-    }
-    :cancel(turn) => {
-      handover = @handover_for(turn)
-      if sender != @live.source and sender != handover.to { fail Refusal.not_yours }
-      @cancel_handover(if sender == handover.to { :declined } else { :withdrawn })
-    }
+    :heartbeat(turn) => @heartbeat(sender, turn, now)
+    :take_over(turn) => @take_over(sender, turn, now)
+    :sign_off(turn) => @sign_off(sender, turn, now)
+    :offer(turn, to) => @offer(sender, turn, to, now)
+    :accept(turn) => @accept(sender, turn, now)
+    :release(turn) => @release(sender, turn, now)
+    :cancel(turn) => @cancel(sender, turn)
   }
+}
+
+fn Air.heartbeat(edit self, sender: Str, turn: Turn, now: MonotonicTime) -> List<Notice>
+    fails Refusal {
+  if turn != @live.turn { fail Refusal.stale }
+  if sender != @live.source and not @playout.names.has(sender) { fail Refusal.not_yours }
+  if @live.is_dead_air { return @recover(sender, now) }
+  if sender == @live.source { @live.heard_at = now }
+  @record_playout(sender, now)
+}
+
+fn Air.take_over(edit self, sender: Str, turn: Turn, now: MonotonicTime) -> List<Notice>
+    fails Refusal {
+  if turn != @live.turn { fail Refusal.stale }
+  if not @is_studio(sender) { fail Refusal.not_a_studio }
+  if @is_studio(@live.source) { fail Refusal.studio_live }
+  @cut_to(sender, :takeover, now)
+}
+
+fn Air.sign_off(edit self, sender: Str, turn: Turn, now: MonotonicTime) -> List<Notice>
+    fails Refusal {
+  @check_is_live(sender, turn)
+  standby = @playout.best_standby(sender)
+  if standby is none and not @is_studio(sender) {
+    fail if @playout.names.is_empty() { Refusal.not_a_studio } else { Refusal.no_standby }
+  }
+
+  @fall_back(standby, :signoff, now)
+}
+
+fn Air.offer(edit self, sender: Str, turn: Turn, to: Str, now: MonotonicTime) -> List<Notice>
+    fails Refusal {
+  @check_is_live(sender, turn)
+  if not @is_studio(to) { fail Refusal.not_a_studio }
+  if to == sender { fail Refusal.already_live }
+  if @handover is not none { fail Refusal.busy }
+  @last_turn += 1
+  @handover = Handover { turn: @last_turn, to, is_accepted: false, since: now }
+  @report(:offered(@last_turn, to))
+}
+
+fn Air.accept(edit self, sender: Str, turn: Turn, now: MonotonicTime) -> List<Notice>
+    fails Refusal {
+  handover = @handover_for(turn)
+  if sender != handover.to { fail Refusal.not_yours }
+  if handover.is_accepted { fail Refusal.already_accepted }
+  @handover = Handover { ..handover, is_accepted: true, since: now }
+  @report(:accepted(turn, sender))
+}
+
+fn Air.release(edit self, sender: Str, turn: Turn, now: MonotonicTime) -> List<Notice>
+    fails Refusal {
+  handover = @handover_for(turn)
+  if sender != @live.source { fail Refusal.not_yours }
+  if not handover.is_accepted { fail Refusal.not_accepted }
+  @handover = none
+  @live = Live { turn, source: handover.to, cause: :handover, heard_at: now }
+  @report(:live(turn, handover.to, :handover))
+}
+
+fn Air.cancel(edit self, sender: Str, turn: Turn) -> List<Notice> fails Refusal {
+  handover = @handover_for(turn)
+  if sender != @live.source and sender != handover.to { fail Refusal.not_yours }
+  @cancel_handover(if sender == handover.to { :declined } else { :withdrawn })
 }
 
 // Cancels any handover to a source whose connection has ended, since it may no longer be ready.
