@@ -310,7 +310,8 @@ that it looks up, that its counts of turns, connections and sign-ins don't overf
 its port after the wait.
 
 ## The source
-- **air.stet** decides who is on air, and **playout.stet** tracks which playout systems are up.
+- **air.stet** decides who is on air, **air_rules.stet** words the rules that its commands keep, and
+  **playout.stet** tracks which playout systems are up.
 - **station.stet** holds the air and each client's outbox.
 - **protocol.stet** parses and words the lines.
 - **talk.stet** handles one connection, **ending.stet** ends it, and **arrivals.stet** numbers the

@@ -3,6 +3,8 @@
 // Each spell on air is a *turn*, with a number that's never used again. Every command names the
 // turn that it's about, so one that arrives late can't act on a later turn. An offer reserves the
 // number of the turn that it would start.
+part air_rules
+
 import ./playout { Playout }
 
 pub const automation = "automation"
@@ -231,11 +233,9 @@ pub spec fn Air.has_just_fallen_back(
   @playout.is_best_standby(@live.source, leaving) and @has_just_switched(@live.source, cause, now)
 }
 
-spec fn turn_of(command: Command) -> Turn {
-  match command {
-    :heartbeat(turn) | :take_over(turn) | :sign_off(turn) | :offer(turn, _) => turn
-    :accept(turn) | :release(turn) | :cancel(turn) => turn
-  }
+// Whether that command starts a turn that no offer had reserved a number for.
+spec fn Air.needs_new_number(self, command: Command) -> Bool {
+  command is :take_over(_) | :sign_off(_) or (command is :heartbeat(_) and @live.is_dead_air)
 }
 
 // The notices name the new live source if there was a switch, and name none if there wasn't.
@@ -377,6 +377,9 @@ pub fn Air.is_overdue(self, now: MonotonicTime) -> Bool {
       or @is_handover_late(now)
       or @playout.is_any_late(@timeouts.heartbeat, now))
 
+  // So `obey`, which requires that nothing is overdue, never hears a studio that went silent.
+  claim if @has_silent_studio_live(now) { result }
+
   if @playout.oldest_heartbeat() is some(time) and now - time >= @timeouts.heartbeat { return true }
   @is_silent(now) or @has_lapsed(now)
 }
@@ -447,74 +450,24 @@ pub fn Air.obey(edit self, sender: Str, command: Command, now: MonotonicTime) ->
   // `expire` has to come first, or a late message could slip in ahead of the timer.
   proved require not @is_overdue(now)
 
-  // A command works if it's in order, and only then.
+  // The full statement: when a command works, what it changes, and what it reports.
   claim succeeds == (old self).allows(sender, command)
   claim if succeeds { carries_out(old self, self, sender, command, now) }
-
+  claim if succeeds and (old self).needs_new_number(command) { @live.turn > old @last_turn }
   claim if fails { self == old self } else { reports_switch(result, old @live, @live) }
   claim if succeeds {
     result == news(old self, self, (old self).cancel_reason(sender, command))
       and @history == old @history + result
   }
 
-  // A message about a turn that is over is refused, and so is any from a studio that went silent.
-  claim if (old self).is_over(turn_of(command)) { fails }
-  claim if @is_studio(old @live.source) {
-    now - old @live.heard_at < @silence_allowed(old @live.source)
-  }
-
-  // A studio loses the air only by its own command.
-  claim if @is_studio(old @live.source) and sender != old @live.source { @live == old @live }
-
-  // No playout system takes the air from another source, or extends its turn, except in dead air.
-  claim if not @is_studio(sender) and sender != old @live.source and not old @live.is_dead_air {
-    @live == old @live
-  }
-
-  // While any system is up, the air doesn't go to one that's silent.
-  claim if @live.turn != old @live.turn
-      and not @is_studio(@live.source)
-      and not @playout.is_all_down() {
-    @playout.was_heard_within(@live.source, @timeouts.heartbeat, now)
-  }
-
-  // These are the only commands that change who is live, or put off the fallback.
-  claim if @live != old @live {
-    match command {
-      :heartbeat(_) if old @live.is_dead_air => not @is_studio(sender) and @live.source == sender
-      :heartbeat(_) => sender == old @live.source and @live == Live { ..old @live, heard_at: now }
-      :take_over(turn) =>
-        turn == old @live.turn and not @is_studio(old @live.source) and @live.source == sender
-      :sign_off(_) => sender == old @live.source and not @is_studio(@live.source)
-      :release(turn) => sender == old @live.source
-        and old @handover is some(handover)
-        and handover.is_accepted
-        and handover.turn == turn
-        and @live.source == handover.to
-      :offer(_, _) | :accept(_) | :cancel(_) => false
-    }
-  }
-
-  // Only the live source makes an offer, only its studio accepts it, and it ends with the turn.
-  claim if @handover is some(handover) and @handover != old @handover {
-    if handover.is_accepted {
-      sender == handover.to
-        and command == :accept(handover.turn)
-        and old @handover is some(offer)
-        and offer.turn == handover.turn
-        and offer.to == sender
-    } else {
-      sender == @live.source and command == :offer(@live.turn, handover.to)
-    }
-  }
-
-  claim if @live.turn != old @live.turn { @handover is none and @live.heard_at == now }
-
-  // These start a turn with a new number, and never the one that an offer had reserved.
-  claim if succeeds and command is :take_over(_) | :sign_off(_) { @live.turn > old @last_turn }
-  claim if succeeds and command is :heartbeat(_) and old @live.is_dead_air {
-    @live.turn > old @last_turn
-  }
+  // The rest restate rules of NOTES.md, as air_rules.stet words them.
+  claim keeps_studio_on_air(old self, self, sender)
+  claim keeps_standby_out(old self, self, sender)
+  claim changes_live_by_right(old self, self, sender, command, now)
+  claim advances_handover_by_right(old self, self, sender, command)
+  claim starts_turn_afresh(old self, self, now)
+  claim avoids_silent_system(old self, self, now)
+  claim if (old self).is_about_past_turn(command) { fails }
 
   match command {
     :heartbeat(turn) => @heartbeat(sender, turn, now)
