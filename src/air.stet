@@ -97,7 +97,7 @@ pub type Air {
       and @is_studio(handover.to)
       and handover.to != @live.source
   }
-  claim @playout.names.is_empty() or @playout.names.has(automation)
+  claim @playout.watches_nothing() or @playout.names.has(automation)
   // Only a studio has a timeout of its own.
   claim every name: Text {
     if @timeouts.studios.has(name) { @is_studio(name) }
@@ -131,9 +131,10 @@ pub spec fn Air.is_over(self, turn: Turn) -> Bool {
   turn <= @last_turn and turn != @live.turn and @handover?.turn != turn
 }
 
-// The deadlines as README.md gives them. The code has its own tests, so a slip there is caught.
+// The deadlines as README.md gives them. The code has its own conditions for them, such as
+// `is_silent`, so a slip in one of those fails a proof.
 pub spec fn Air.is_heartbeat_late(self, now: MonotonicTime) -> Bool {
-  is_exempt = if @playout.names.is_empty() {
+  is_exempt = if @playout.watches_nothing() {
     @live.source == "automation"
   } else {
     @live.is_dead_air
@@ -225,7 +226,7 @@ pub spec fn Air.has_just_fallen_back(
   now: MonotonicTime,
 ) -> Bool {
   if not @playout.has_standby(leaving) {
-    is_dead_air = not @playout.names.is_empty()
+    is_dead_air = not @playout.watches_nothing()
     return @handover is none
       and @live == Live { turn: @live.turn, source: automation, cause, heard_at: now, is_dead_air }
   }
@@ -236,13 +237,6 @@ pub spec fn Air.has_just_fallen_back(
 // Whether that command starts a turn that no offer had reserved a number for.
 spec fn Air.needs_new_number(self, command: Command) -> Bool {
   command is :take_over(_) | :sign_off(_) or (command is :heartbeat(_) and @live.is_dead_air)
-}
-
-// The notices name the new live source if there was a switch, and name none if there wasn't.
-spec fn reports_switch(notices: [Notice], before: Live, after: Live) -> Bool {
-  switches = notices.filter(notice => notice is :live(_, _, _))
-  if after.turn == before.turn { return switches.is_empty() }
-  switches.size == 1 and switches[0] == :live(after.turn, after.source, after.cause)
 }
 
 // All that there is to tell of one step. `reason` is why a handover ended, if one did.
@@ -304,9 +298,10 @@ pub fn Air.new(
   claim result.live.is_dead_air == (playout_names.size > 0)
   claim result.playout.is_all_down()
 
-  is_dead_air = not playout_names.is_empty()
+  systems = Playout(playout_names)
+  is_dead_air = systems.is_watching()
   live = Live { turn: first_turn, source: automation, cause: :start, heard_at: now, is_dead_air }
-  Air { timeouts, playout: Playout(playout_names), live, last_turn: first_turn }
+  Air { timeouts, playout: systems, live, last_turn: first_turn }
 }
 
 pub fn Air.is_studio(self, source: Str) -> Bool {
@@ -398,7 +393,6 @@ pub fn Air.expire(edit self, now: MonotonicTime) -> List<Notice> {
   claim playout.expires(old @playout, @playout, @timeouts.heartbeat, now)
   claim not @is_overdue(now)
   claim if not (old self).is_overdue(now) { self == old self }
-  claim reports_switch(result, old @live, @live)
   claim result == news(old self, self, (old self).lapse_reason(now))
   claim @history == old @history + result
 
@@ -410,7 +404,7 @@ pub fn Air.expire(edit self, now: MonotonicTime) -> List<Notice> {
 
   // With `--playout`, whoever is left on air was heard from or started within its timeout, or else
   // there's an alarm. And the air doesn't fall to a system that's silent while another isn't.
-  claim @playout.names.is_empty()
+  claim @playout.watches_nothing()
     or @live.is_dead_air
     or now - @live.heard_at < @silence_allowed(@live.source)
   claim if @live.turn != old @live.turn and not @playout.is_all_down() {
@@ -431,7 +425,6 @@ fn Air.expire_turn(edit self, now: MonotonicTime) -> List<Notice> {
   }
 
   claim @playout == old @playout
-  claim reports_switch(result, old @live, @live)
   claim result == turn_news(old self, self, (old self).lapse_reason(now))
   claim @history == old @history + result
 
@@ -454,7 +447,7 @@ pub fn Air.obey(edit self, sender: Str, command: Command, now: MonotonicTime) ->
   claim succeeds == (old self).allows(sender, command)
   claim if succeeds { carries_out(old self, self, sender, command, now) }
   claim if succeeds and (old self).needs_new_number(command) { @live.turn > old @last_turn }
-  claim if fails { self == old self } else { reports_switch(result, old @live, @live) }
+  claim if fails { self == old self }
   claim if succeeds {
     result == news(old self, self, (old self).cancel_reason(sender, command))
       and @history == old @history + result
@@ -502,7 +495,7 @@ fn Air.sign_off(edit self, sender: Str, turn: Turn, now: MonotonicTime) -> List<
   @check_is_live(sender, turn)
   standby = @playout.best_standby(sender)
   if standby is none and not @is_studio(sender) {
-    fail if @playout.names.is_empty() { Refusal.not_a_studio } else { Refusal.no_standby }
+    fail if @playout.is_watching() { Refusal.no_standby } else { Refusal.not_a_studio }
   }
 
   @fall_back(standby, :signoff, now)
@@ -548,7 +541,7 @@ fn Air.cancel(edit self, sender: Str, turn: Turn) -> List<Notice> fails Refusal 
 // A playout system goes down. The live source stays on air, and can reconnect before its heartbeat
 // is due.
 pub fn Air.disconnect(edit self, source: Str) -> List<Notice> {
-  claim @live == old @live and reports_switch(result, @live, @live)
+  claim @live == old @live
   claim @handover == if (old @handover)?.to == source { none } else { old @handover }
   claim playout.records(old @playout, @playout, source, none)
   claim result == news(old self, self, :disconnected)
@@ -568,7 +561,7 @@ fn Air.record_playout(edit self, source: Str, heard_at: MonotonicTime?) -> List<
 
 // Dead air and unwatched automation are last resorts, so neither is taken off for silence.
 fn Air.can_time_out(self) -> Bool {
-  if @playout.names.is_empty() { @is_studio(@live.source) } else { not @live.is_dead_air }
+  if @playout.is_watching() { not @live.is_dead_air } else { @is_studio(@live.source) }
 }
 
 fn Air.is_silent(self, now: MonotonicTime) -> Bool {
@@ -596,7 +589,7 @@ fn Air.fall_back(edit self, standby: Source?, cause: Cause, now: MonotonicTime) 
   proved require standby is not none or @playout.is_all_down()
 
   if standby is some(name) { return @cut_to(name, cause, now) }
-  @cut_to(automation, cause, now, is_dead_air: not @playout.names.is_empty())
+  @cut_to(automation, cause, now, is_dead_air: @playout.is_watching())
 }
 
 // Puts the first system to come up during dead air on air.
@@ -620,7 +613,6 @@ fn Air.cut_to(
 
   claim @live == Live { turn: @last_turn, source, cause, heard_at: now, is_dead_air }
   claim @handover is none and @last_turn > old @last_turn and @playout == old @playout
-  claim reports_switch(result, old @live, @live)
   claim result == turn_news(old self, self, :turn_ended) and @history == old @history + result
 
   var notices = @cancel_handover(:turn_ended)

@@ -1,6 +1,20 @@
-// The rules of NOTES.md that `Air.obey` keeps, as terms for its claims. They don't use `allows` or
-// `carries_out`, so they catch a slip that's in both the code and its full statement.
+// Rules of NOTES.md, restated for the claims of air.stet. They're worded apart from its full
+// statements, such as `allows` and `carries_out`, to catch a slip that's in both those and the
+// code.
 part of air
+
+// Rule 1: every step claims to report its `news` or `turn_news`, so it reports each switch once.
+pub proof fn news_reports_switch(before: Air, after: Air, reason: CancelReason) {
+  claim reports_switch(news(before, after, reason), before.live, after.live)
+  claim reports_switch(turn_news(before, after, reason), before.live, after.live)
+}
+
+// The notices name the new live source if there was a switch, and name none if there wasn't.
+spec fn reports_switch(notices: [Notice], before: Live, after: Live) -> Bool {
+  switches = notices.filter(notice => notice is :live(_, _, _))
+  if after.turn == before.turn { return switches.is_empty() }
+  switches.size == 1 and switches[0] == :live(after.turn, after.source, after.cause)
+}
 
 // Rule 2: a studio loses the air only by its own command.
 spec fn keeps_studio_on_air(before: Air, after: Air, sender: Str) -> Bool {

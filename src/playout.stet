@@ -9,6 +9,9 @@ pub type Playout {
   claim @heard_at.size == @names.size
   claim every method { @names == old @names }
 
+// The claims' own term for the opposite of `is_watching`.
+pub spec fn Playout.watches_nothing(self) -> Bool { @names.size == 0 }
+
 pub spec fn Playout.is_up(self, rank: Int) -> Bool {
   0 <= rank < @heard_at.size and @heard_at[rank] is not none
 }
@@ -108,6 +111,9 @@ pub fn Playout.new(take names: List<Text>) -> Playout {
   heard_at: List<MonotonicTime?> = List.filled(names.size, none)
   Playout { names: Frozen.of(names), heard_at }
 }
+
+// Whether `--playout` was given.
+pub fn Playout.is_watching(self) -> Bool { not @names.is_empty() }
 
 pub fn Playout.status(self) -> List<Notice> {
   claim result.size == @names.size
