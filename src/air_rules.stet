@@ -1,6 +1,5 @@
-// Rules of NOTES.md, restated for the claims of air.stet. They're worded apart from its full
-// statements, such as `allows` and `carries_out`, to catch a slip that's in both those and the
-// code.
+// Rules of NOTES.md, restated for the claims of air.stet. They're worded apart from the full
+// statements there, such as `carries_out`, to catch a slip that's in both those and the code.
 part of air
 
 // Rule 1: every step claims to report its `news` or `turn_news`, so it reports each switch once.

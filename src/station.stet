@@ -16,10 +16,19 @@ pub const air_changed = tasks.Notify.new()
 // Only this module can make one.
 pub type Session { pub readonly name: Text, id: Int }
 
-// What a session has yet to be sent. If `is_last` is set, its connection ends after that.
-pub data Outbox { text: Text, is_last: Bool }
+// What a connection is to send next: all that was in its client's outbox, or else a goodbye. After
+// a goodbye, `is_last` is set, and the connection ends.
+pub data Delivery { text: Text, is_last: Bool }
 
-data Client { session_id: Int, arrival: Arrival, outbox: Text = "" }
+// A connection has two numbers, because sign-ins can come in a different order from openings.
+// `arrival` counts openings, and decides which of two connections stays. `session_id` counts
+// sign-ins, so a new one is above all earlier ones, which proves that an ended session never comes
+// back. An arrival can't do that job, since a held-up HELLO may sign in with a lower one.
+data Client {
+  session_id: Int,
+  arrival: Arrival,
+  outbox: Text = "",  // The lines that it has yet to be sent.
+}
 
 pub shared port Shared = SharedState<Station>
 
@@ -190,7 +199,8 @@ pub fn change<R: Owned>(step: pure fn(edit Station, edit Tx) -> R allowing clock
 pub fn output_key(name: Str) -> tasks.Notify { output_added.derive_from_text(name) }
 
 // The connection that was opened last wins, so that a dead one can't lock a studio out, and a
-// held-up HELLO can't end a working one. Returns none if that's the source's current connection.
+// held-up HELLO can't end a working one. So if the source is already signed in on a connection that
+// wasn't opened before this one, this changes nothing and returns none.
 pub fn Station.sign_in(edit self, edit tx: Tx, name: Str, arrival: Arrival) -> Session? {
   claim (result is none)
     == ((old @clients).get(name) is some(current) and current.arrival >= arrival)
@@ -454,7 +464,7 @@ pub fn Station.has_output(self, session: Session) -> Bool {
   not @is_current(session) or @clients.at(session.name).outbox != ""
 }
 
-pub fn Station.take_outbox(edit self, session: Session) -> Outbox {
+pub fn Station.take_outbox(edit self, session: Session) -> Delivery {
   claim result.is_last == (old self).has_ended(session)
   claim if result.is_last {
     identical(self, old self)
@@ -472,10 +482,10 @@ pub fn Station.take_outbox(edit self, session: Session) -> Outbox {
 
   if not @is_current(session) {
     goodbye: Goodbye = if @was_dropped(session) { :too_slow } else { :replaced }
-    return Outbox { text: goodbye.line, is_last: true }
+    return Delivery { text: goodbye.line, is_last: true }
   }
 
-  Outbox { text: replace(edit @clients.at_to_edit(session.name).outbox, ""), is_last: false }
+  Delivery { text: replace(edit @clients.at_to_edit(session.name).outbox, ""), is_last: false }
 }
 
 fn Station.is_current(self, session: Session) -> Bool {

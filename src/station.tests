@@ -1,4 +1,7 @@
 import ./air { Timeout, Timeouts }
+import ./arrivals { Arrivals }
+
+with Arrivals = arrivals.Counter()
 
 const start = MonotonicTime.distant_past()
 
@@ -10,7 +13,7 @@ fn new_station(systems: [Text] = []) -> Station {
 
 // Signs a source in on a connection that has only just been opened.
 fn Station.connect(edit self, edit tx: Tx, name: Str) -> Session {
-  @sign_in(edit tx, name, Arrival(@last_session_id)) else panic("no connection is newer")
+  @sign_in(edit tx, name, Arrivals.next()) else panic("no connection is newer")
 }
 
 // Handles a line at the given time since the start, and returns all that its sender is sent.
@@ -59,7 +62,7 @@ test "a client that falls too far behind is dropped, and the others miss nothing
       == "LIVE {turn + 2} automation signoff\nOK\n"
   }
 
-  expect station.take_outbox(slow) == Outbox { text: "BYE too_slow\n", is_last: true }
+  expect station.take_outbox(slow) == Delivery { text: "BYE too_slow\n", is_last: true }
 }
 
 test "a studio that was dropped for falling behind can't take the air" {
@@ -90,7 +93,7 @@ test "a studio is dropped at one byte over 64 KB, and that cancels an offer to i
     expect station.take_outbox(south).text.size == 65_536
   } else {
     expect heard == "OFFERED 1 south\nOK\nCANCELED 1 disconnected\n"
-    expect station.take_outbox(south) == Outbox { text: "BYE too_slow\n", is_last: true }
+    expect station.take_outbox(south) == Delivery { text: "BYE too_slow\n", is_last: true }
   }
 }
 

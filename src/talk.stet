@@ -7,13 +7,13 @@ import ./arrivals { Arrivals }
 import ./ending { refuse }
 import ./protocol { max_line_size }
 import ./startup { Startup }
-import ./station { Outbox, Session, Shared }
+import ./station { Delivery, Session, Shared }
 
 // A connection has no memory limit of its own, because a change that it makes copies everyone's
 // outbox, so a limit would end it for other clients' backlogs. Its lines and outbox are bounded.
 pub const options: listener.Options = listener.Options {
   files_per_connection: 0,
-  // One outbox is being sent, and one is filling. The rest is for a change's copies of that one.
+  // One delivery is being sent while the outbox fills. The rest is for a change's copies of that.
   memory_per_connection: (20 << 10) + 6 * station.max_outbox_size,
   shutdown_timeout: 4s,
   // The listener's queue would reorder a rush of connections before `Arrivals` has numbered them.
@@ -128,17 +128,18 @@ fn serve_session(edit connection: listener.Connection, session: Session) {
     after station.change returned _ { listener.Connection.read_line_or returned some(_) }
   }
 
-  // The client is sent each outbox that's taken for it, once and in order, and none after the last.
+  // The client is sent each delivery that's taken for it, once and in order, and none after the
+  // last.
   claim before take_outbox(taken_for) {
     taken_for == session
       and listener.Connection.send.calls.size == take_outbox.calls.size
-      and every take_outbox returned outbox { not outbox.is_last }
+      and every take_outbox returned delivery { not delivery.is_last }
   }
 
   claim before listener.Connection.send(bytes: bytes) {
     listener.Connection.send.calls.size + 1 == take_outbox.calls.size
-      and last take_outbox returned outbox
-      and bytes == outbox.text
+      and last take_outbox returned delivery
+      and bytes == delivery.text
   }
 
   claim if succeeds {
@@ -148,9 +149,9 @@ fn serve_session(edit connection: listener.Connection, session: Session) {
   // A source that's off air may only listen. TCP keepalive drops a dead one.
   connection.idle_timeout = forever
   loop {
-    outbox = take_outbox(session)
-    connection.send(outbox.text)
-    if outbox.is_last { return }
+    delivery = take_outbox(session)
+    connection.send(delivery.text)
+    if delivery.is_last { return }
 
     connection.mark_idle()
     line = connection.read_line_or(
@@ -171,10 +172,10 @@ fn serve_session(edit connection: listener.Connection, session: Session) {
   }
 }
 
-fn take_outbox(session: Session) -> Outbox {
-  claim last station.Station.take_outbox(session: taken_for) returned outbox
+fn take_outbox(session: Session) -> Delivery {
+  claim last station.Station.take_outbox(session: taken_for) returned delivery
     and taken_for == session
-    and result == outbox
+    and result == delivery
 
   shared_state.change(Shared, (state, _) => state.take_outbox(session))
 }
