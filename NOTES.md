@@ -33,28 +33,19 @@
 
 ## Other rules
 - A message that the server reads exactly at its deadline is late.
-- A new turn has the whole of its source's heartbeat timeout from its start.
-- Without `--playout`, automation stays live whether or not it's connected, and is told the status
-  when it signs in.
+- Deadlines that have all passed by the time the server looks count as one moment.
+- Deadlines go by elapsed time, so changing the date doesn't move them.
 - A live studio or watched playout system whose connection ends stays on air until its heartbeat is
   due. If it signs in again by then, it carries on with the same turn, and any offer that it made
   still stands.
-- Going on air isn't a heartbeat. A standby that hangs just before its turn is `DOWN` one timeout
-  after its last heartbeat, and loses the air one timeout after the turn began.
-- Deadlines that have all passed by the time the server looks count as one moment.
-- Signing out the clients that a step left too far behind is a moment of its own. Its `DOWN` and
-  `CANCELED` notices follow that step's notices and reply.
-- A connection counts as opened when the server gives it a place, whenever the client began it.
 - A handover is canceled when the studio that was offered the air is signed out, or signs in again.
-- After 30 wrong tokens, a public address gets `BYE try_later`, with one more try every 2 seconds.
-  Local and private addresses aren't limited, and nor is a token of 16 bytes or more.
+- A connection counts as opened when the server gives it a place, whenever the client began it.
 - A first line that ends after the wait at the start is answered as usual, even if its connection
   was made during the wait. A client can still get `BYE idle`, `full` or `shutdown` during the wait.
+- Where wrong tokens are limited, an address gets `BYE try_later` after 30 of them, with one more try
+  every 2 seconds.
+- The output that was waiting for a client that's too slow is dropped, and `BYE too_slow` follows
+  whatever was already on its way. Signing such clients out is a moment of its own, so its `DOWN` and
+  `CANCELED` notices follow the notices and reply of the step that left them behind.
 - Once a shutdown has begun, a heartbeat gets `BYE shutdown` in place of a reply.
 - A shutdown waits up to 2 seconds for the rest of a first line that's too long.
-- A connection is closed after 60 seconds of silence, unless it has signed in.
-- A client is signed out as soon as over 64 KB of output is waiting for it. That output is dropped,
-  and `BYE too_slow` follows whatever was already on its way.
-- While a client blocks the server's sends by not reading, its own lines aren't read either, even
-  its heartbeats. Its connection is closed after 60 seconds of that.
-- Deadlines go by elapsed time, so changing the date doesn't move them.
