@@ -193,7 +193,8 @@ If it can, the server sends `BYE reason` before it closes a connection.
 | `full` | The server has no room for the connection. |
 | `shutdown` | The server is stopping. |
 
-After the wait at the start, a first line that looks like an HTTP request is closed with no `BYE`.
+After the wait at the start, a first line that looks like an HTTP request is closed with no `BYE`. So
+is a connection that begins with a TLS handshake.
 
 A source has one connection. Of two that sign in as that source, the one that was opened later stays,
 and the other gets `BYE replaced`. So a right `HELLO` on a connection that was opened before the
