@@ -2,9 +2,9 @@
 
 ## Rules that must always hold
 1. Exactly one source is live at every moment, and everyone is told of each switch, in the same order.
-2. A source that keeps up its heartbeats, and hasn't signed off, never loses the air to a playout
-   system. A studio that does so loses it to another studio only after it offered, that studio
-   accepted, and it released.
+2. Nobody takes the air from a studio that keeps up its heartbeats, and no playout system takes it
+   from any source that keeps them up and hasn't signed off. One studio follows another only after
+   the live one offered, the other accepted, and the live one released.
 3. An offer that goes unanswered, or is accepted but never released, leaves the current source on air.
 4. While a playout system is live, a signed-in studio can always take the air, and a handover that
    this cancels can never be completed.
